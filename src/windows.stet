@@ -19,7 +19,7 @@ pub Window is Json
 // Part of a call during which the clock ran steadily, within one day.
 pub data Stretch { from: SecondOfDay, seconds: Int } where 0 <= seconds <= seconds_per_day - from
 
-pub data Piece { band: Band, seconds: Int }
+pub data Piece { band: Band, seconds: Size }
 pub Piece is Json
 
 fn second_of(edge: Edge) -> SecondOfDay { edge.hour * 3600 + edge.minute * 60 + edge.second }
@@ -86,7 +86,7 @@ proof fn count_run(peaks: [Window], from: Int, at: SecondOfDay, next: Int) {
 }
 
 // Adds seconds to the end of a call. They only start a new piece if the band has changed.
-pub fn extend(edit pieces: List<Piece>, band: Band, seconds: Int) {
+pub fn extend(edit pieces: List<Piece>, band: Band, seconds: Size) {
   claim pieces.sum(piece => piece.seconds) == (old pieces).sum(piece => piece.seconds) + seconds
   claim every other: Band {
     seconds_in(pieces, other)
