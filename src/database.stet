@@ -17,5 +17,11 @@ pub Migrations is db.Schema {
           token_hash bytea not null unique)
         """,
     ),
+    db.step(
+      "create_plan",
+      """
+        create table plan (id text primary key, terms jsonb not null)
+        """,
+    ),
   ]
 }

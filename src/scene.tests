@@ -3,7 +3,7 @@
 import json
 import keys { FakeKeys }
 import server/db { Schema }
-import server/scenarios { TestClient, as_user }
+import server/scenarios { Reply, TestClient, as_user }
 import server/test_db
 import ./database
 import ./main
@@ -26,4 +26,13 @@ pub fn admin() -> TestClient { with_token("admin", admin_token) }
 pub fn add_user(name: Str, role: Str) -> TestClient {
   reply = admin().put("/users/{name}", json.object().text("role", role).finish())
   with_token(name, reply.text_at("token"))
+}
+
+pub const night_terms: Str = """
+  \{"peak_price":0.12, "off_peak_price":0.06, "peak_windows":[\{"from":"22:00","until":"06:00"}],
+  "minimum_seconds":60, "increment_seconds":30, "rounding":"half_up"}
+  """
+
+pub fn post_plan(client: TestClient, id: Str, terms: Str) -> Reply {
+  client.post("/plans", "\{\"id\":{json.quote(id)},\"terms\":{terms}}")
 }
