@@ -23,5 +23,15 @@ pub Migrations is db.Schema {
         create table plan (id text primary key, terms jsonb not null)
         """,
     ),
+    db.step(
+      "create_account",
+      """
+        create table account (
+          id text primary key,
+          name text not null,
+          time_zone text not null,
+          plan_id text not null references plan)
+        """,
+    ),
   ]
 }

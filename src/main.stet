@@ -11,6 +11,7 @@ import server/http
 import ./access { Role }
 import ./database
 import ./plans
+import ./accounts
 import ./users
 
 fn add_routes(edit router: http.Router<Text>) {
@@ -19,6 +20,7 @@ fn add_routes(edit router: http.Router<Text>) {
 
   users.add_routes(edit router)
   plans.add_routes(edit router)
+  accounts.add_routes(edit router)
   router.health("/healthz", () => true)
 }
 

@@ -36,3 +36,8 @@ pub const night_terms: Str = """
 pub fn post_plan(client: TestClient, id: Str, terms: Str) -> Reply {
   client.post("/plans", "\{\"id\":{json.quote(id)},\"terms\":{terms}}")
 }
+
+pub fn post_account(client: TestClient, id: Str, plan_id: Str, time_zone: Str = "UTC") -> Reply {
+  account = json.object().text("id", id).text("name", "{id} Ltd").text("plan_id", plan_id)
+  client.post("/accounts", account.text("time_zone", time_zone).finish())
+}
