@@ -5,5 +5,5 @@ limits src/main.stet
   may listen on ($HOST or 127.0.0.1):($PORT or 8080)
   may connect to $DATABASE_URL
 
-  only src/access may use server/tables
-  nobody may use db.unchecked
+  only src/access, src/ledger may use server/tables
+  only src/ledger may use server/db_group, db.unchecked

@@ -1,5 +1,6 @@
 // The tables. The tests check every statement in the program against them.
 import server/db
+import server/db_group
 
 pub type Migrations {}
 
@@ -31,6 +32,36 @@ pub Migrations is db.Schema {
           name text not null,
           time_zone text not null,
           plan_id text not null references plan)
+        """,
+    ),
+    db_group.create_table,
+    db.step(
+      "create_ledger",
+      """
+        create table ledger_turn (turns bigint not null);
+        insert into ledger_turn values (0);
+        create table statement (
+          period text not null,
+          account_id text not null references account,
+          calls bigint not null,
+          billed_seconds bigint not null,
+          total_ticks bigint not null,
+          rounding text not null,
+          amount_due numeric(18, 2) not null,
+          primary key (period, account_id));
+        create table rated_call (
+          id text primary key,
+          period text not null,
+          account_id text not null,
+          started_at timestamptz not null,
+          duration_seconds bigint not null,
+          billed_seconds bigint not null,
+          pieces jsonb not null,
+          peak_price numeric(10, 6) not null,
+          off_peak_price numeric(10, 6) not null,
+          charge_ticks bigint not null,
+          foreign key (period, account_id) references statement);
+        create index rated_call_by_statement on rated_call (period, account_id, started_at, id)
         """,
     ),
   ]

@@ -41,3 +41,38 @@ pub fn post_account(client: TestClient, id: Str, plan_id: Str, time_zone: Str = 
   account = json.object().text("id", id).text("name", "{id} Ltd").text("plan_id", plan_id)
   client.post("/accounts", account.text("time_zone", time_zone).finish())
 }
+
+// Adds the plan "night", and two accounts on it. Returns a member of staff.
+pub fn set_up() -> TestClient {
+  ann = add_user("ann", "staff")
+  expect post_plan(ann, "night", night_terms).status() == 201
+  expect post_account(ann, "acme", "night").status() == 201
+  expect post_account(ann, "berlin", "night", "Europe/Berlin").status() == 201
+  ann
+}
+
+pub fn record(id: Str, account_id: Str, started_at: Str, seconds: Int) -> Text {
+  json.object()
+    .text("id", id)
+    .text("account_id", account_id)
+    .text("started_at", started_at)
+    .int("duration_seconds", seconds)
+    .finish()
+}
+
+pub fn post_calls(client: TestClient, records: [Text]) -> Reply {
+  client.post("/calls", "\{\"records\":[{records.join(",")}]}")
+}
+
+// Lists each stored statement's period, account, count of calls and amount due. It first has the
+// database check that every total is the sum of its calls' charges.
+pub fn totals() -> List<Text> {
+  expect test_db.rows("""
+    select 1 from statement where total_ticks is distinct from (
+      select sum(charge_ticks) from rated_call
+      where (period, account_id) = (statement.period, statement.account_id))
+    """)
+    .is_empty()
+  test_db.rows("select period, account_id, calls, amount_due from statement order by 1, 2")
+    .map(row => row.map(cell => cell else "null").join(" "))
+}

@@ -1,0 +1,82 @@
+import keys
+import tasks
+import server/scenarios
+import ./scene { post_calls, record, set_up, test_keys, totals, with_server }
+
+with scenarios, Keys, keys.KeyChecks = test_keys()
+
+const noon: Str = "2027-01-10T12:00:00Z"
+
+test "each call is added to its account's period" {
+  with_server(() => {
+    reply = post_calls(set_up(), [
+      record("a", "acme", noon, 61),
+      record("b", "acme", "2027-01-31T23:30:00Z", 60),
+      record("c", "berlin", "2027-01-31T23:30:00Z", 60),
+      record("d", "nobody", noon, 60),
+    ])
+
+    expect reply.int_at("rated") == 3
+    expect reply.json_at("refused") == `[{"index":3,"id":"d","reason":"unknown_account"}]`
+    expect totals() == ["2027-01 acme 2 0.21", "2027-02 berlin 1 0.12"]
+  })
+}
+
+test "an id that's already rated changes nothing, whatever else its record says" {
+  with_server(() => {
+    (ann, first) = (set_up(), record("a", "acme", "2027-01-10T12:00:00.123456789Z", 60))
+    twice = post_calls(ann, [first, first])
+    expect twice.int_at("rated") == 1 and twice.int_at("duplicates") == 1
+
+    again = post_calls(ann, [
+      first,
+      record("a", "acme", noon, 600),
+      record("a", "berlin", noon, 60),
+      record("a", "acme", "2027-02-10T12:00:00Z", 60),
+    ])
+
+    expect again.int_at("duplicates") == 1 and again.int_at("refused.size") == 3
+    expect again.text_at("refused.0.reason") == "conflict"
+    expect totals() == ["2027-01 acme 1 0.06"]
+  })
+}
+
+test "a malformed record refuses its whole batch" {
+  with_server(() => {
+    ann = set_up()
+    for bad in [
+      record("b", "acme", noon, -1),
+      record("b", "acme", noon, 604_801),
+      record("b", "acme", "2027-01-10T12:00:00", 60),
+      record("b", "acme", "9999-12-31T23:59:59Z", 60),
+      record("", "acme", noon, 60),
+    ] {
+      expect post_calls(ann, [record("a", "acme", noon, 60), bad]).status() == 400
+    }
+
+    expect post_calls(ann, []).int_at("rated") == 0 and totals().is_empty()
+  })
+}
+
+test "batches that overlap and arrive at once rate each id once" {
+  with_server(() => {
+    ann = set_up()
+    counts = tasks.map_index(4, n => {
+      records = [record("both", "acme", noon, 60), record("own-{n}", "acme", noon, 60)]
+      post_calls(ann, records).int_at("rated")
+    })
+
+    expect counts.sum() == 5 and totals() == ["2027-01 acme 5 0.30"]
+  })
+}
+
+test "a batch is saved whole or not at all, and a retry charges nothing twice" {
+  set_time_limit(5m)
+  with_server(() => {
+    (ann, records) = (set_up(), [record("a", "acme", noon, 60), record("b", "berlin", noon, 60)])
+    whole: List<Text> = ["2027-01 acme 1 0.06", "2027-01 berlin 1 0.06"]
+    _ = simulate(() => post_calls(ann, records))
+    expect totals().is_empty() or totals() == whole
+    expect post_calls(ann, records).int_at("refused.size") == 0 and totals() == whole
+  })
+}

@@ -1,0 +1,94 @@
+// The only module that writes statements and rated calls. Other modules get read-only rows.
+import json { Json }
+import sql { Row }
+import time { YearMonth }
+import server/db { Tx }
+import server/db_group
+import server/tables
+import ./ids { Id }
+import ./statement { Record, Statement }
+import ./tariffs { Tariffs }
+
+pub type Statements {}
+Statements is tables.Shared { name = "statement" }
+
+pub type Calls {}
+Calls is tables.Shared { name = "rated_call" }
+
+pub fn statements() -> sql.Rows<Statements> { Statements.rows().read_only() }
+pub fn calls() -> sql.Rows<Calls> { Calls.rows().read_only() }
+
+// Every write begins with this, so writes take turns across all copies of the server, and what one
+// has read is still true when it commits. Batches share accounts, so as serializable transactions
+// they would keep conflicting and starting again.
+fn take_turn(edit tx: Tx) { tx.must_change("update ledger_turn set turns = turns + 1") }
+
+data StatementKey { period: YearMonth, account_id: Id }
+
+fn StatementKey.group(self) -> db_group.Key { db_group.key(["{@period}", @account_id]) }
+
+fn stored_in(edit group: Statement, edit stored: db_group.Tables) {
+  stored.row("statement (period, account_id)", edit group.totals)
+  stored.rows_by_text("rated_call (period, account_id, id)", edit group.calls)
+}
+
+// ## Posting
+// A `duplicate` is the same record again. A `conflict` has a rated id, and other details.
+pub type Outcome = rated | duplicate | conflict | unknown_account
+pub Outcome is Json
+
+// Returns an outcome for each record, in order. Only those that are `rated` change anything.
+pub fn post(edit tx: Tx, records: [Record]) -> List<Outcome> {
+  take_turn(edit tx)
+  known = tariffs.load(edit tx, records.map(record => copy record.account_id))
+  var rated = already_rated(edit tx, records)
+  var accepted = Map<StatementKey, List<Record>>(), outcomes = List<Outcome>()
+  for record in records {
+    match place(record, rated, known) {
+      :skip(outcome) => outcomes.push(outcome)
+      :add_to(key) => {
+        accepted.get_or_insert(key, []).push(record)
+        rated[record.id] = record
+        outcomes.push(:rated)
+      }
+    }
+  }
+
+  _ = db_group.update_each(
+    edit tx,
+    accepted.entry_list(),
+    Statement {},
+    (group, groups, entry) => groups.add(
+      entry.key.group(),
+      edit group,
+      stored_in,
+      Statement.adds_up,
+    ),
+    (group, entry) => group.post(known.tariff(entry.key.account_id), entry.value),
+  )
+
+  outcomes
+}
+
+fn already_rated(edit tx: Tx, records: [Record]) -> Map<Text, Record> {
+  ids = records.map(record => copy record.id)
+  found = tx.all<Record>("""
+    select id, account_id, started_at, duration_seconds from {calls()} where id = any({ids})
+    """)
+  Map.of(found, record => (record.id, record))
+}
+
+type Placement = add_to(StatementKey) | skip(Outcome)
+
+fn place(record: Record, rated: Map<Text, Record>, known: Tariffs) -> Placement {
+  // An id that's already rated is never added again, to any account or period.
+  claim rated.has(record.id) == (result is :skip(:duplicate | :conflict))
+  claim if result is :add_to(key) { key.account_id == record.account_id }
+
+  if rated.get(record.id) is some(earlier) {
+    return :skip(if earlier == record { :duplicate } else { :conflict })
+  }
+
+  period = known.period_of(record) else return :skip(:unknown_account)
+  :add_to(StatementKey { period, account_id: record.account_id })
+}
