@@ -13,6 +13,7 @@ import ./database
 import ./plans
 import ./accounts
 import ./calls
+import ./reports
 import ./users
 
 fn add_routes(edit router: http.Router<Text>) {
@@ -23,6 +24,7 @@ fn add_routes(edit router: http.Router<Text>) {
   plans.add_routes(edit router)
   accounts.add_routes(edit router)
   calls.add_routes(edit router)
+  reports.add_routes(edit router)
   router.health("/healthz", () => true)
 }
 

@@ -1,0 +1,110 @@
+// Shows statements and their rated calls. Each amount is sent exactly, in ticks, and as the nearest
+// decimal. Ticks are in quotes, since many JSON readers round large numbers.
+import error
+import json { Json, QuotedInt }
+import sql { Row }
+import time { YearMonth }
+import server/db { Page }
+import server/http { SignedIn }
+import server/verbs { Verbs }
+import ./ids { Id }
+import ./ledger
+import ./money { Cents, Micros, Rounding }
+import ./paging { Paging }
+import ./statement { RatedCall, Totals }
+import ./windows { Piece }
+
+pub fn add_routes(edit router: http.Router<Text>) {
+  router.read("GET /periods/:period/statements", list_statements)
+  router.read("GET /periods/:period/statements/:account_id", show_statement)
+  router.read("GET /periods/:period/statements/:account_id/calls", list_calls)
+  router.read("GET /calls/:id", show_call)
+}
+
+// ## Statements
+data StatementRow is Row { period: YearMonth, account_id: Id, totals: Totals }
+
+data StatementView is Json {
+  period: YearMonth,
+  account_id: Id,
+  calls: Int,
+  billed_seconds: Int,
+  total: Micros,
+  total_ticks: QuotedInt,
+  rounding: Rounding,
+  amount_due: Cents,
+}
+
+fn StatementRow.view(self) -> StatementView {
+  StatementView {
+    period: @period,
+    account_id: @account_id,
+    calls: @totals.calls,
+    billed_seconds: @totals.billed_seconds,
+    total: money.approximate(@totals.total_ticks),
+    total_ticks: QuotedInt(@totals.total_ticks),
+    rounding: @totals.rounding,
+    amount_due: @totals.amount_due,
+  }
+}
+
+fn list_statements(_: SignedIn<Text>, period: YearMonth, paging: Paging) -> Page<StatementView> {
+  rows = ledger.statements().where("period = {period}")
+  page = db.page<StatementRow>(rows, "account_id", paging.page())
+  Page { items: page.items.map(row => row.view()), next: page.next }
+}
+
+fn show_statement(_: SignedIn<Text>, period: YearMonth, account_id: Id) -> StatementView {
+  error.found(db.one<StatementRow>("""
+    select * from {ledger.statements()} where period = {period} and account_id = {account_id}
+    """))
+    .view()
+}
+
+// ## Calls
+data CallRow is Row { id: Id, period: YearMonth, account_id: Id, call: RatedCall }
+
+data CallView is Json {
+  id: Id,
+  period: YearMonth,
+  account_id: Id,
+  started_at: Moment,
+  duration_seconds: Int,
+  billed_seconds: Int,
+  pieces: List<Piece>,
+  peak_price: Micros,
+  off_peak_price: Micros,
+  charge: Micros,
+  charge_ticks: QuotedInt,
+}
+
+fn CallRow.view(self) -> CallView {
+  CallView {
+    id: @id,
+    period: @period,
+    account_id: @account_id,
+    started_at: @call.started_at,
+    duration_seconds: @call.duration_seconds,
+    billed_seconds: @call.billed_seconds,
+    pieces: @call.pieces.value,
+    peak_price: @call.peak_price,
+    off_peak_price: @call.off_peak_price,
+    charge: money.approximate(@call.charge_ticks),
+    charge_ticks: QuotedInt(@call.charge_ticks),
+  }
+}
+
+fn list_calls(
+  _: SignedIn<Text>,
+  period: YearMonth,
+  account_id: Id,
+  paging: Paging,
+) -> Page<CallView> {
+  rows = ledger.calls().where("period = {period} and account_id = {account_id}")
+  page = db.page<CallRow>(rows, "started_at, id", paging.page())
+  Page { items: page.items.map(row => row.view()), next: page.next }
+}
+
+fn show_call(_: SignedIn<Text>, id: Id) -> CallView {
+  error.found(db.find<CallRow>(ledger.calls(), id)).view()
+}
