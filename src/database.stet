@@ -64,5 +64,11 @@ pub Migrations is db.Schema {
         create index rated_call_by_statement on rated_call (period, account_id, started_at, id)
         """,
     ),
+    db.step(
+      "create_closed_period",
+      """
+        create table closed_period (period text primary key)
+        """,
+    ),
   ]
 }

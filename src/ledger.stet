@@ -1,4 +1,5 @@
-// The only module that writes statements and rated calls. Other modules get read-only rows.
+// The only module that writes statements, rated calls and closed periods. Other modules get
+// read-only rows.
 import json { Json }
 import sql { Row }
 import time { YearMonth }
@@ -14,6 +15,9 @@ Statements is tables.Shared { name = "statement" }
 
 pub type Calls {}
 Calls is tables.Shared { name = "rated_call" }
+
+pub type ClosedPeriods {}
+ClosedPeriods is tables.Shared { name = "closed_period" }
 
 pub fn statements() -> sql.Rows<Statements> { Statements.rows().read_only() }
 pub fn calls() -> sql.Rows<Calls> { Calls.rows().read_only() }
@@ -32,19 +36,37 @@ fn stored_in(edit group: Statement, edit stored: db_group.Tables) {
   stored.rows_by_text("rated_call (period, account_id, id)", edit group.calls)
 }
 
+// ## Closing
+pub fn is_closed(edit tx: Tx, period: YearMonth) -> Bool { closed_periods(edit tx).has(period) }
+
+fn closed_periods(edit tx: Tx) -> Set<YearMonth> {
+  Set.of(tx.all<YearMonth>("select period from {ClosedPeriods.rows()}"))
+}
+
+pub fn close(edit tx: Tx, period: YearMonth) {
+  take_turn(edit tx)
+  tx.execute("insert into {ClosedPeriods.rows()} (period) values ({period}) on conflict do nothing")
+}
+
+pub fn reopen(edit tx: Tx, period: YearMonth) {
+  take_turn(edit tx)
+  tx.execute("delete from {ClosedPeriods.rows()} where period = {period}")
+}
+
 // ## Posting
 // A `duplicate` is the same record again. A `conflict` has a rated id, and other details.
-pub type Outcome = rated | duplicate | conflict | unknown_account
+pub type Outcome = rated | duplicate | conflict | unknown_account | period_closed
 pub Outcome is Json
 
 // Returns an outcome for each record, in order. Only those that are `rated` change anything.
 pub fn post(edit tx: Tx, records: [Record]) -> List<Outcome> {
   take_turn(edit tx)
   known = tariffs.load(edit tx, records.map(record => copy record.account_id))
+  closed = closed_periods(edit tx)
   var rated = already_rated(edit tx, records)
   var accepted = Map<StatementKey, List<Record>>(), outcomes = List<Outcome>()
   for record in records {
-    match place(record, rated, known) {
+    match place(record, rated, known, closed) {
       :skip(outcome) => outcomes.push(outcome)
       :add_to(key) => {
         accepted.get_or_insert(key, []).push(record)
@@ -80,15 +102,23 @@ fn already_rated(edit tx: Tx, records: [Record]) -> Map<Text, Record> {
 
 type Placement = add_to(StatementKey) | skip(Outcome)
 
-fn place(record: Record, rated: Map<Text, Record>, known: Tariffs) -> Placement {
+fn place(
+  record: Record,
+  rated: Map<Text, Record>,
+  known: Tariffs,
+  closed: Set<YearMonth>,
+) -> Placement {
   // An id that's already rated is never added again, to any account or period.
   claim rated.has(record.id) == (result is :skip(:duplicate | :conflict))
-  claim if result is :add_to(key) { key.account_id == record.account_id }
+  claim if result is :add_to(key) {
+    key.account_id == record.account_id and not closed.has(key.period)
+  }
 
   if rated.get(record.id) is some(earlier) {
     return :skip(if earlier == record { :duplicate } else { :conflict })
   }
 
   period = known.period_of(record) else return :skip(:unknown_account)
+  if closed.has(period) { return :skip(:period_closed) }
   :add_to(StatementKey { period, account_id: record.account_id })
 }

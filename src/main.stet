@@ -14,6 +14,7 @@ import ./plans
 import ./accounts
 import ./calls
 import ./reports
+import ./periods
 import ./users
 
 fn add_routes(edit router: http.Router<Text>) {
@@ -25,6 +26,7 @@ fn add_routes(edit router: http.Router<Text>) {
   accounts.add_routes(edit router)
   calls.add_routes(edit router)
   reports.add_routes(edit router)
+  periods.add_routes(edit router)
   router.health("/healthz", () => true)
 }
 

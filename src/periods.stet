@@ -1,0 +1,56 @@
+// A billing period is a calendar month. Every month is open until staff close it.
+import json { Json }
+import sql { Row }
+import time { YearMonth }
+import server/db { Page, Tx }
+import server/http { SignedIn, Staff }
+import server/row
+import server/verbs { Verbs }
+import ./ledger
+import ./money { Cents }
+
+pub fn add_routes(edit router: http.Router<Text>) {
+  router.query("GET /periods/:period", show_period)
+  router.change("POST /periods/:period/close", close)
+  router.change("POST /periods/:period/reopen", reopen)
+}
+
+type Status = open | closed
+data Sums is Row { statements: Int, calls: Int, amount_due: Cents }
+
+data PeriodView is Json {
+  period: YearMonth,
+  status: Status,
+  statements: Int,
+  calls: Int,
+  amount_due: Cents,
+}
+
+fn view(edit tx: Tx, period: YearMonth) -> PeriodView {
+  sums = row.required(tx.one<Sums>("""
+    select count(*) as statements, coalesce(sum(calls), 0)::bigint as calls,
+      coalesce(sum(amount_due), 0) as amount_due
+    from {ledger.statements()} where period = {period}
+    """))
+  PeriodView {
+    period,
+    status: if ledger.is_closed(edit tx, period) { :closed } else { :open },
+    statements: sums.statements,
+    calls: sums.calls,
+    amount_due: sums.amount_due,
+  }
+}
+
+fn show_period(_: SignedIn<Text>, edit tx: Tx, period: YearMonth) -> PeriodView {
+  view(edit tx, period)
+}
+
+fn close(_: Staff<Text>, edit tx: Tx, period: YearMonth) -> PeriodView {
+  ledger.close(edit tx, period)
+  view(edit tx, period)
+}
+
+fn reopen(_: Staff<Text>, edit tx: Tx, period: YearMonth) -> PeriodView {
+  ledger.reopen(edit tx, period)
+  view(edit tx, period)
+}
