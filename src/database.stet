@@ -1,6 +1,7 @@
 // The tables. The tests check every statement in the program against them.
 import server/db
 import server/db_group
+import server/jobs_sql
 
 pub type Migrations {}
 
@@ -70,5 +71,6 @@ pub Migrations is db.Schema {
         create table closed_period (period text primary key)
         """,
     ),
+    jobs_sql.create_calls_table,
   ]
 }

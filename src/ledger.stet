@@ -1,10 +1,13 @@
 // The only module that writes statements, rated calls and closed periods. Other modules get
 // read-only rows.
+import error
 import json { Json }
 import sql { Row }
 import time { YearMonth }
 import server/db { Tx }
 import server/db_group
+import server/jobs_sql
+import server/row
 import server/tables
 import ./ids { Id }
 import ./statement { Record, Statement }
@@ -27,7 +30,8 @@ pub fn calls() -> sql.Rows<Calls> { Calls.rows().read_only() }
 // they would keep conflicting and starting again.
 fn take_turn(edit tx: Tx) { tx.must_change("update ledger_turn set turns = turns + 1") }
 
-data StatementKey { period: YearMonth, account_id: Id }
+pub data StatementKey { period: YearMonth, account_id: Id }
+pub StatementKey is Json { is_saved = true }
 
 fn StatementKey.group(self) -> db_group.Key { db_group.key(["{@period}", @account_id]) }
 
@@ -45,12 +49,55 @@ fn closed_periods(edit tx: Tx) -> Set<YearMonth> {
 
 pub fn close(edit tx: Tx, period: YearMonth) {
   take_turn(edit tx)
+  if awaiting_rerating(edit tx, period) > 0 {
+    fail error.conflict("the period is still being re-rated", code: "period_rerating")
+  }
+
   tx.execute("insert into {ClosedPeriods.rows()} (period) values ({period}) on conflict do nothing")
 }
 
 pub fn reopen(edit tx: Tx, period: YearMonth) {
   take_turn(edit tx)
   tx.execute("delete from {ClosedPeriods.rows()} where period = {period}")
+}
+
+// ## Re-rating
+// The statements that are waiting to be re-rated. A job's owner is its period.
+pub data Reratings {}
+
+pub Reratings is jobs_sql.Queue<Text> {
+  name = "reratings"
+  Value = StatementKey
+}
+
+pub fn awaiting_rerating(edit tx: Tx, period: YearMonth) -> Int {
+  row.required(tx.one<Int>("""
+    select count(*) from st_jobs where queue = 'reratings' and owner = {period} and status <> 'done'
+    """))
+}
+
+pub fn start_rerating(edit tx: Tx, period: YearMonth) {
+  take_turn(edit tx)
+  if is_closed(edit tx, period) {
+    fail error.conflict("the period is closed, so reopen it first", code: "period_closed")
+  }
+
+  for account_id in tx.all<Id>("select account_id from {statements()} where period = {period}") {
+    Reratings {}.add(edit tx, "{period}", StatementKey { period, account_id })
+  }
+}
+
+pub fn rerate(edit tx: Tx, key: StatementKey) {
+  take_turn(edit tx)
+
+  // A period only closes once its jobs are done. So this is a server that froze, and has woken
+  // after another did its job.
+  if is_closed(edit tx, key.period) { return }
+
+  tariff = tariffs.load(edit tx, [key.account_id]).tariff(key.account_id)
+  _ = db_group.update(edit tx, key.group(), Statement {}, stored_in, Statement.adds_up, group => {
+    group.rerate(tariff)
+  })
 }
 
 // ## Posting

@@ -15,6 +15,7 @@ import ./accounts
 import ./calls
 import ./reports
 import ./periods
+import ./rerating
 import ./users
 
 fn add_routes(edit router: http.Router<Text>) {
@@ -27,6 +28,7 @@ fn add_routes(edit router: http.Router<Text>) {
   calls.add_routes(edit router)
   reports.add_routes(edit router)
   periods.add_routes(edit router)
+  router.background(rerating.run)
   router.health("/healthz", () => true)
 }
 

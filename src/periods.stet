@@ -3,7 +3,7 @@ import json { Json }
 import sql { Row }
 import time { YearMonth }
 import server/db { Page, Tx }
-import server/http { SignedIn, Staff }
+import server/http { Accepted, SignedIn, Staff }
 import server/row
 import server/verbs { Verbs }
 import ./ledger
@@ -11,17 +11,22 @@ import ./money { Cents }
 
 pub fn add_routes(edit router: http.Router<Text>) {
   router.query("GET /periods/:period", show_period)
+  router.with(http.Options { cpu: 5s }, group => {
+    group.change("POST /periods/:period/rerate", rerate)
+  })
+
   router.change("POST /periods/:period/close", close)
   router.change("POST /periods/:period/reopen", reopen)
 }
 
-type Status = open | closed
+type Status = open | rerating | closed
 data Sums is Row { statements: Int, calls: Int, amount_due: Cents }
 
 data PeriodView is Json {
   period: YearMonth,
   status: Status,
   statements: Int,
+  awaiting_rerating: Int,
   calls: Int,
   amount_due: Cents,
 }
@@ -32,10 +37,18 @@ fn view(edit tx: Tx, period: YearMonth) -> PeriodView {
       coalesce(sum(amount_due), 0) as amount_due
     from {ledger.statements()} where period = {period}
     """))
+  awaiting_rerating = ledger.awaiting_rerating(edit tx, period)
   PeriodView {
     period,
-    status: if ledger.is_closed(edit tx, period) { :closed } else { :open },
+    status: if ledger.is_closed(edit tx, period) {
+      :closed
+    } else if awaiting_rerating > 0 {
+      :rerating
+    } else {
+      :open
+    },
     statements: sums.statements,
+    awaiting_rerating,
     calls: sums.calls,
     amount_due: sums.amount_due,
   }
@@ -43,6 +56,11 @@ fn view(edit tx: Tx, period: YearMonth) -> PeriodView {
 
 fn show_period(_: SignedIn<Text>, edit tx: Tx, period: YearMonth) -> PeriodView {
   view(edit tx, period)
+}
+
+fn rerate(_: Staff<Text>, edit tx: Tx, period: YearMonth) -> Accepted<PeriodView> {
+  ledger.start_rerating(edit tx, period)
+  Accepted(view(edit tx, period))
 }
 
 fn close(_: Staff<Text>, edit tx: Tx, period: YearMonth) -> PeriodView {

@@ -3,7 +3,7 @@
 import json
 import keys { FakeKeys }
 import server/db { Schema }
-import server/scenarios { Reply, TestClient, as_user }
+import server/scenarios { Reply, TestClient, as_user, becomes_true }
 import server/test_db
 import ./database
 import ./main
@@ -75,4 +75,8 @@ pub fn totals() -> List<Text> {
     .is_empty()
   test_db.rows("select period, account_id, calls, amount_due from statement order by 1, 2")
     .map(row => row.map(cell => cell else "null").join(" "))
+}
+
+pub fn await_rerating(client: TestClient, period: Str) {
+  expect becomes_true(5m, () => client.get("/periods/{period}").text_at("status") == "open")
 }

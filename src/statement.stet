@@ -114,3 +114,18 @@ pub fn Statement.post(edit self, tariff: Tariff, records: [Record]) {
 
   @totals = add_up(@calls, @totals?.rounding else tariff.terms.rounding)
 }
+
+// Rates every call again, and takes the tariff's rounding rule.
+pub fn Statement.rerate(edit self, tariff: Tariff) {
+  claim if succeeds { @adds_up() }
+  claim if succeeds and @totals is some(totals) { totals.rounding == tariff.terms.rounding }
+
+  // It has the same calls, and what each costs owes nothing to how it was rated before.
+  claim @calls.size == (old @calls).size
+  claim every id, call in old @calls {
+    @calls.get(id) == some(tariff.rate(call.started_at, call.duration_seconds))
+  }
+
+  for _, edit call in @calls { call = tariff.rate(call.started_at, call.duration_seconds) }
+  @totals = add_up(@calls, tariff.terms.rounding)
+}

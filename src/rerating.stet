@@ -1,0 +1,24 @@
+// Re-rates a period in the background, since it may have millions of calls. There's a job for each
+// statement, so one is never half re-rated, and batches get their turns in between.
+import tasks
+import server/db
+import server/jobs
+import server/jobs_sql { Queue }
+import ./ledger { Reratings, StatementKey }
+
+// A job that keeps failing isn't given up, so its period can't be closed with the old charges.
+pub fn run() {
+  options = jobs.Options {
+    waits: [1s, 10s, 1m],
+    give_up: :not_ever,
+    max_concurrent: 1,
+    try_timeout: 5m,
+    limits: tasks.Limits { cpu: :total(60s) },
+  }
+
+  Reratings {}.run_calls(:exact, rerate, options)
+}
+
+fn rerate(_period: Text, job: jobs.Job<StatementKey>) {
+  db.transaction(tx => ledger.rerate(edit tx, job.value))
+}

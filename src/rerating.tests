@@ -1,0 +1,104 @@
+import keys
+import tasks
+import server/db
+import server/scenarios { TestClient, kill, start, wait }
+import server/test_db
+import ./scene {
+  await_rerating, night_terms, post_calls, record, set_up, test_keys, totals, with_server,
+}
+
+with scenarios, Keys, keys.KeyChecks = test_keys()
+
+const noon: Str = "2027-01-10T12:00:00Z"
+
+// Rates a call for each account in January and one in February, and then corrects their plan.
+fn set_up_correction() -> TestClient {
+  ann = set_up()
+  _ = post_calls(ann, [
+    record("a", "acme", noon, 10),
+    record("b", "berlin", noon, 10),
+    record("c", "acme", "2027-02-10T12:00:00Z", 10),
+  ])
+
+  corrected =
+    night_terms.replace("0.12", "0.104").replace("half_up", "up").replace("06:00", "12:30")
+  expect ann.put("/plans/night/terms", corrected).status() == 200
+  ann
+}
+
+const before: List<Text> = ["2027-01 acme 1 0.06", "2027-01 berlin 1 0.06", "2027-02 acme 1 0.06"]
+const after: List<Text> = ["2027-01 acme 1 0.11", "2027-01 berlin 1 0.06", "2027-02 acme 1 0.06"]
+
+test "a correction reaches rated calls when their period is re-rated, and no other period" {
+  with_server(() => {
+    ann = set_up_correction()
+    expect totals() == before
+    for _ in 0..2 {
+      expect ann.post("/periods/2027-01/rerate", "").status() == 202
+      await_rerating(ann, "2027-01")
+      expect totals() == after
+    }
+
+    expect ann.get("/calls/a").json_at("pieces") == `[{"band":"peak","seconds":60}]`
+    expect ann.get("/calls/b").json_at("peak_price") == "0.104000"
+  })
+}
+
+test "a closed period isn't re-rated" {
+  with_server(() => {
+    ann = set_up_correction()
+    _ = ann.post("/periods/2027-01/close", "")
+    expect ann.post("/periods/2027-01/rerate", "").text_at("code") == "period_closed"
+    wait(10s)
+    expect totals() == before
+  })
+}
+
+test "a period doesn't close half re-rated, and a restart doesn't lose the work" {
+  with_server(() => {
+    ann = set_up_correction()
+    with db.Pool = db.new_pool(), db.Db = test_db.of_scene() {
+      // This keeps the first statement's job failing.
+      _ = db.execute("alter table statement add constraint jam check (amount_due < 0.10)")
+      expect ann.post("/periods/2027-01/rerate", "").text_at("status") == "rerating"
+      wait(5m)
+      expect ann.get("/periods/2027-01").int_at("awaiting_rerating") == 1
+      expect ann.post("/periods/2027-01/close", "").text_at("code") == "period_rerating"
+
+      kill()
+      _ = db.execute("alter table statement drop constraint jam")
+    }
+
+    start([])
+    await_rerating(ann, "2027-01")
+    expect ann.post("/periods/2027-01/close", "").status() == 200 and totals() == after
+  })
+}
+
+test "a re-rating that was accepted is finished, whatever fails" {
+  set_time_limit(5m)
+  with_server(() => {
+    ann = set_up_correction()
+    reply = simulate(() => {
+      sent = ann.post("/periods/2027-01/rerate", "")
+      wait(2s)
+      sent
+    })
+
+    await_rerating(ann, "2027-01")
+    expect totals() == after or (totals() == before and reply.end is not :status(202))
+  })
+}
+
+test "calls that are posted during a re-rating are all kept" {
+  with_server(() => {
+    (ann, rerater) = (set_up_correction(), each(0..3))
+    _ = tasks.map_index(3, n => {
+      if n == rerater { return ann.post("/periods/2027-01/rerate", "").status() }
+      post_calls(ann, [record("new-{n}", "acme", noon, 10)]).status()
+    })
+
+    await_rerating(ann, "2027-01")
+    expect totals()[0] == "2027-01 acme 3 0.32"
+  })
+}
