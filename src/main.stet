@@ -16,6 +16,7 @@ import ./calls
 import ./reports
 import ./periods
 import ./rerating
+import ./sheet
 import ./users
 
 fn add_routes(edit router: http.Router<Text>) {
@@ -29,6 +30,7 @@ fn add_routes(edit router: http.Router<Text>) {
   reports.add_routes(edit router)
   periods.add_routes(edit router)
   router.background(rerating.run)
+  sheet.add_routes(edit router)
   router.health("/healthz", () => true)
 }
 
