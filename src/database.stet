@@ -1,6 +1,7 @@
 // The tables. The tests check every statement in the program against them.
 import server/db
 import server/db_group
+import server/db_rules
 import server/jobs_sql
 
 pub type Migrations {}
@@ -62,7 +63,8 @@ pub Migrations is db.Schema {
           off_peak_price numeric(10, 6) not null,
           charge_ticks bigint not null,
           foreign key (period, account_id) references statement);
-        create index rated_call_by_statement on rated_call (period, account_id, started_at, id)
+        create index rated_call_by_statement on rated_call (period, account_id, id)
+          include (charge_ticks)
         """,
     ),
     db.step(
@@ -72,5 +74,14 @@ pub Migrations is db.Schema {
         """,
     ),
     jobs_sql.create_calls_table,
+    db_rules.always(
+      "total_is_sum_of_charges",
+      "statement",
+      """
+        total_ticks = (
+          select coalesce(sum(charge_ticks), 0) from rated_call
+          where period = statement.period and account_id = statement.account_id)
+        """,
+    ),
   ]
 }

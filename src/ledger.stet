@@ -10,7 +10,7 @@ import server/jobs_sql
 import server/row
 import server/tables
 import ./ids { Id }
-import ./statement { Record, Statement }
+import ./statement { Entry, Record }
 import ./tariffs { Tariffs }
 
 pub type Statements {}
@@ -33,11 +33,24 @@ fn take_turn(edit tx: Tx) { tx.must_change("update ledger_turn set turns = turns
 pub data StatementKey { period: YearMonth, account_id: Id }
 pub StatementKey is Json { is_saved = true }
 
-fn StatementKey.group(self) -> db_group.Key { db_group.key(["{@period}", @account_id]) }
+// Says where an entry is stored. Its call shares the lock of its statement.
+fn declare(edit entry: Entry, edit groups: db_group.Groups, key: StatementKey, call_id: Id) {
+  groups.add(
+    db_group.key(["{key.period}", key.account_id]),
+    edit entry.totals,
+    (totals, stored) => stored.row("statement (period, account_id)", edit totals),
+    totals => totals?.is_consistent() else true,
+  )
 
-fn stored_in(edit group: Statement, edit stored: db_group.Tables) {
-  stored.row("statement (period, account_id)", edit group.totals)
-  stored.rows_by_text("rated_call (period, account_id, id)", edit group.calls)
+  groups.add(
+    db_group.key(["{key.period}", key.account_id, call_id]),
+    edit entry.call,
+    (call, stored) => {
+      stored.row("rated_call (period, account_id, id)", edit call)
+      stored.lock_by(["period", "account_id"])
+    },
+    call => call?.is_consistent() else true,
+  )
 }
 
 // ## Closing
@@ -95,10 +108,23 @@ pub fn rerate(edit tx: Tx, key: StatementKey) {
   if is_closed(edit tx, key.period) { return }
 
   tariff = tariffs.load(edit tx, [key.account_id]).tariff(key.account_id)
-  _ = db_group.update(edit tx, key.group(), Statement {}, stored_in, Statement.adds_up, group => {
-    group.rerate(tariff)
-  })
+  var after: Text? = none
+  loop {
+    rows = calls().where("period = {key.period} and account_id = {key.account_id}")
+    page = tx.page<CallId>(rows, "id", db.PageRequest { after, limit: 1000 })
+    _ = db_group.update_each(
+      edit tx,
+      page.items,
+      Entry {},
+      (entry, groups, call) => declare(edit entry, edit groups, key, call.id),
+      (entry, _) => entry.rerate(tariff),
+    )
+
+    after = page.next else return
+  }
 }
+
+data CallId is Row { id: Id }
 
 // ## Posting
 // A `duplicate` is the same record again. A `conflict` has a rated id, and other details.
@@ -111,12 +137,12 @@ pub fn post(edit tx: Tx, records: [Record]) -> List<Outcome> {
   known = tariffs.load(edit tx, records.map(record => copy record.account_id))
   closed = closed_periods(edit tx)
   var rated = already_rated(edit tx, records)
-  var accepted = Map<StatementKey, List<Record>>(), outcomes = List<Outcome>()
+  var accepted = List<(StatementKey, Record)>(), outcomes = List<Outcome>()
   for record in records {
     match place(record, rated, known, closed) {
       :skip(outcome) => outcomes.push(outcome)
       :add_to(key) => {
-        accepted.get_or_insert(key, []).push(record)
+        accepted.push((key, record))
         rated[record.id] = record
         outcomes.push(:rated)
       }
@@ -125,15 +151,10 @@ pub fn post(edit tx: Tx, records: [Record]) -> List<Outcome> {
 
   _ = db_group.update_each(
     edit tx,
-    accepted.entry_list(),
-    Statement {},
-    (group, groups, entry) => groups.add(
-      entry.key.group(),
-      edit group,
-      stored_in,
-      Statement.adds_up,
-    ),
-    (group, entry) => group.post(known.tariff(entry.key.account_id), entry.value),
+    accepted,
+    Entry {},
+    (entry, groups, (key, record)) => declare(edit entry, edit groups, key, record.id),
+    (entry, (key, record)) => entry.post(known.tariff(key.account_id), record),
   )
 
   outcomes

@@ -11,12 +11,13 @@ import ./money { Cents }
 
 pub fn add_routes(edit router: http.Router<Text>) {
   router.query("GET /periods/:period", show_period)
-  router.with(http.Options { cpu: 5s }, group => {
-    group.change("POST /periods/:period/rerate", rerate)
-  })
 
-  router.change("POST /periods/:period/close", close)
-  router.change("POST /periods/:period/reopen", reopen)
+  // These may have to wait while a large statement is re-rated.
+  router.with(http.Options { cpu: 5s, time_limit: 2m }, group => {
+    group.change("POST /periods/:period/rerate", rerate)
+    group.change("POST /periods/:period/close", close)
+    group.change("POST /periods/:period/reopen", reopen)
+  })
 }
 
 type Status = open | rerating | closed

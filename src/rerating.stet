@@ -12,8 +12,8 @@ pub fn run() {
     waits: [1s, 10s, 1m],
     give_up: :not_ever,
     max_concurrent: 1,
-    try_timeout: 5m,
-    limits: tasks.Limits { cpu: :total(60s) },
+    try_timeout: 30m,
+    limits: tasks.Limits { cpu: :total(30m) },
   }
 
   Reratings {}.run_calls(:exact, rerate, options)

@@ -31,6 +31,10 @@ pub data RatedCall {
 
 pub RatedCall is Row
 
+pub fn RatedCall.is_consistent(self) -> Bool {
+  @pieces.value.sum(piece => piece.seconds) == @billed_seconds
+}
+
 pub data Totals {
   calls: Int,
   billed_seconds: Int,
@@ -41,16 +45,7 @@ pub data Totals {
 
 pub Totals is Row
 
-// It has no totals until it has a call. The calls are keyed by their records' ids.
-pub data Statement { totals: Totals? = none, calls: Map<Text, RatedCall> = Map() }
-
-pub fn Statement.adds_up(self) -> Bool {
-  totals = @totals else return @calls.is_empty()
-  totals.total_ticks == maps.sum(@calls, call => call.charge_ticks)
-    and totals.billed_seconds == maps.sum(@calls, call => call.billed_seconds)
-    and totals.calls == @calls.size
-    and totals.amount_due == money.to_cents(totals.total_ticks, totals.rounding)
-}
+pub fn Totals.is_consistent(self) -> Bool { @amount_due == money.to_cents(@total_ticks, @rounding) }
 
 fn Tariff.rate(self, started_at: CallStart, duration_seconds: CallSeconds) -> RatedCall {
   claim result.started_at == started_at and result.duration_seconds == duration_seconds
@@ -73,59 +68,74 @@ fn Tariff.rate(self, started_at: CallStart, duration_seconds: CallSeconds) -> Ra
   }
 }
 
-fn add_up(calls: Map<Text, RatedCall>, rounding: Rounding) -> Totals {
-  total_ticks = Ticks.of(maps.sum(calls, call => call.charge_ticks))
+// A statement's totals, and one of its calls. A statement can have too many calls to load, so it's
+// changed an entry at a time. It has no totals until it has a call.
+pub data Entry { totals: Totals? = none, call: RatedCall? = none }
+
+// The totals are the sums over this call and `others`, which are the rest of the statement's.
+spec fn Entry.adds_up_with(self, others: Map<Text, RatedCall>) -> Bool {
+  totals = @totals else return @call is none and others.is_empty()
+  totals.total_ticks == maps.sum(others, call => call.charge_ticks) + (@call?.charge_ticks else 0)
+    and totals.billed_seconds
+      == maps.sum(others, call => call.billed_seconds) + (@call?.billed_seconds else 0)
+    and totals.calls == others.size + Int(@call is not none)
+    and totals.amount_due == money.to_cents(totals.total_ticks, totals.rounding)
+}
+
+// Adds the entry's call or replaces it, and moves the totals by the difference.
+fn Entry.put(edit self, call: RatedCall, rounding: Rounding) {
+  claim every others: Map<Text, RatedCall> {
+    if (old self).adds_up_with(others) { @adds_up_with(others) }
+  }
+
+  claim if succeeds { @call == some(call) and @totals?.rounding == some(rounding) }
+
+  other_ticks = (@totals?.total_ticks else 0) - (@call?.charge_ticks else 0)
+  other_seconds = (@totals?.billed_seconds else 0) - (@call?.billed_seconds else 0)
+  other_calls = (@totals?.calls else 0) - Int(@call is not none)
+  total_ticks = other_ticks.checked_add(call.charge_ticks)
     else fail error.conflict("an account's total would be too large", code: "total_too_large")
-  Totals {
-    calls: calls.size,
-    billed_seconds: Int(maps.sum(calls, call => call.billed_seconds)),
+
+  @totals = Totals {
+    calls: other_calls + 1,
+    billed_seconds: other_seconds + call.billed_seconds,
     total_ticks,
     rounding,
     amount_due: money.to_cents(total_ticks, rounding),
   }
+
+  @call = call
 }
 
-// Rates and adds each record whose id is new. The rounding rule is fixed by the first call.
-pub fn Statement.post(edit self, tariff: Tariff, records: [Record]) {
-  claim if succeeds and (old self).adds_up() { @adds_up() }
-
-  // A call that's already rated stays as it is, and records that are all repeats change nothing.
-  claim every id, call in old @calls { @calls.get(id) == some(call) }
-  claim if records.all(record => (old @calls).has(record.id)) {
-    succeeds and identical(self, old self)
+// Rates the record, unless it's rated already. The rounding rule is fixed by the first call.
+pub fn Entry.post(edit self, tariff: Tariff, record: Record) {
+  claim every others: Map<Text, RatedCall> {
+    if (old self).adds_up_with(others) { @adds_up_with(others) }
   }
 
-  // No record is dropped, and no call is made up.
+  claim if (old @call) is not none { succeeds and identical(self, old self) }
+  claim if (old @call) is none and succeeds {
+    @call == some(tariff.rate(record.started_at, record.duration_seconds))
+  }
+
+  if @call is not none { return }
+  call = tariff.rate(record.started_at, record.duration_seconds)
+  @put(call, @totals?.rounding else tariff.terms.rounding)
+}
+
+// Rates the call again, and takes the tariff's rounding rule.
+pub fn Entry.rerate(edit self, tariff: Tariff) {
+  claim every others: Map<Text, RatedCall> {
+    if (old self).adds_up_with(others) { @adds_up_with(others) }
+  }
+
+  // What the call costs owes nothing to how it was rated before.
   claim if succeeds {
-    every record in records { @calls.has(record.id) }
+    (old @call) is some(was)
+      and @call == some(tariff.rate(was.started_at, was.duration_seconds))
+      and @totals?.rounding == some(tariff.terms.rounding)
   }
 
-  claim every id, call in @calls {
-    (old @calls).has(id) or any record in records {
-      record.id == id and call == tariff.rate(record.started_at, record.duration_seconds)
-    }
-  }
-
-  if records.all(record => @calls.has(record.id)) { return }
-  for record in records {
-    if @calls.has(record.id) { continue }
-    @calls[record.id] = tariff.rate(record.started_at, record.duration_seconds)
-  }
-
-  @totals = add_up(@calls, @totals?.rounding else tariff.terms.rounding)
-}
-
-// Rates every call again, and takes the tariff's rounding rule.
-pub fn Statement.rerate(edit self, tariff: Tariff) {
-  claim if succeeds { @adds_up() }
-  claim if succeeds and @totals is some(totals) { totals.rounding == tariff.terms.rounding }
-
-  // It has the same calls, and what each costs owes nothing to how it was rated before.
-  claim @calls.size == (old @calls).size
-  claim every id, call in old @calls {
-    @calls.get(id) == some(tariff.rate(call.started_at, call.duration_seconds))
-  }
-
-  for _, edit call in @calls { call = tariff.rate(call.started_at, call.duration_seconds) }
-  @totals = add_up(@calls, tariff.terms.rounding)
+  earlier = @call else panic("a rated call is never deleted")
+  @put(tariff.rate(earlier.started_at, earlier.duration_seconds), tariff.terms.rounding)
 }

@@ -11,33 +11,43 @@ fn flat_tariff(price: PricePerMinute, rounding: Rounding) -> Tariff {
   Tariff { terms, local: Zone.new_utc() }
 }
 
-fn record(id: Id, duration_seconds: CallSeconds) -> Record {
-  Record { id, account_id: "acme", started_at: Moment.epoch(), duration_seconds }
+fn record(duration_seconds: CallSeconds) -> Record {
+  Record { id: "a", account_id: "acme", started_at: Moment.epoch(), duration_seconds }
+}
+
+// Posts a new call to the statement that has these totals.
+fn add_call(edit totals: Totals?, tariff: Tariff, seconds: CallSeconds) {
+  var entry = Entry { totals }
+  entry.post(tariff, record(seconds))
+  totals = entry.totals
 }
 
 test "the total is rounded, and not each call" {
-  var statement = Statement {}
-  statement.post(flat_tariff(0.01, :up), [record("a", 40), record("b", 40), record("c", 40)])
-  expect statement.adds_up() and statement.totals?.amount_due == some(0.02)
+  var totals: Totals? = none
+  for _ in 0..3 { add_call(edit totals, flat_tariff(0.01, :up), 40) }
+  expect totals?.amount_due == some(0.02)
 }
 
 test "a repeated id changes nothing, even under other terms" {
-  var statement = Statement {}
-  statement.post(flat_tariff(0.01, :up), [record("a", 30), record("a", 600)])
-  before = copy statement
-  statement.post(flat_tariff(5, :down), [record("a", 900)])
-  expect statement == before and statement.totals?.amount_due == some(0.01)
+  var entry = Entry {}
+  entry.post(flat_tariff(0.01, :up), record(30))
+  before = copy entry
+  entry.post(flat_tariff(5, :down), record(900))
+  expect entry == before and entry.totals?.amount_due == some(0.01)
 }
 
 test "a later call has the new prices, and the statement keeps its rounding rule" {
-  var statement = Statement {}
-  statement.post(flat_tariff(0.01, :up), [record("a", 1)])
-  statement.post(flat_tariff(0.10, :down), [record("b", 60)])
-  expect statement.totals?.amount_due == some(0.11)
+  var totals: Totals? = none
+  add_call(edit totals, flat_tariff(0.01, :up), 1)
+  add_call(edit totals, flat_tariff(0.10, :down), 60)
+  expect totals?.amount_due == some(0.11)
 }
 
 test "a total that can't be held is refused" {
-  var statement = Statement {}
-  records = List.filled_by(16_000, n => record("{n}", 604_800))
-  expect statement.post(flat_tariff(1000, :up), records) fails error.Error { status: 409, .. }
+  var totals: Totals? = none
+  for _ in 0..15_250 { add_call(edit totals, flat_tariff(1000, :up), 604_800) }
+  expect add_call(edit totals, flat_tariff(1000, :up), 604_800) fails error.Error {
+    status: 409,
+    ..,
+  }
 }
