@@ -2,6 +2,7 @@
 import error
 import json { Json }
 import sql { Row }
+import time { YearMonth }
 import tzdata
 import server/db { Page, Tx }
 import server/http { Created, SignedIn, Staff }
@@ -13,11 +14,14 @@ pub fn add_routes(edit router: http.Router<Text>) {
   router.change("POST /accounts", add_account)
   router.read("GET /accounts", list_accounts)
   router.read("GET /accounts/:id", show_account)
+  router.change("PUT /accounts/:id/plan-changes/:first_period", change_plan)
+  router.query("GET /accounts/:id/plan-changes", list_plan_changes)
 }
 
 type Name = Text where 1 <= it.char_count() <= 200
 
-// The time zone is never changed, so a call stays in the period that it was first put in.
+// The time zone is never changed, so a call stays in the period that it was first put in. The plan
+// is the one that applies until the account's first change of plan.
 data Account is Json, Row { id: Id, name: Name, time_zone: Text = "UTC", plan_id: Id }
 
 fn add_account(_: Staff<Text>, edit tx: Tx, new: Account) -> Created<Account> {
@@ -48,4 +52,36 @@ fn list_accounts(_: SignedIn<Text>, paging: Paging) -> Page<Account> {
 
 fn show_account(_: SignedIn<Text>, id: Id) -> Account {
   error.found(db.one<Account>("select * from account where id = {id}"))
+}
+
+data NewPlan is Json { plan_id: Id }
+data PlanChange is Json, Row { first_period: YearMonth, plan_id: Id }
+
+// A change starts with a period, so that earlier ones are still rated and re-rated by the old plan.
+fn change_plan(
+  _: Staff<Text>,
+  edit tx: Tx,
+  id: Id,
+  first_period: YearMonth,
+  new: NewPlan,
+) -> PlanChange {
+  check_account(edit tx, id)
+  check_plan(edit tx, new.plan_id)
+  tx.execute("""
+    insert into plan_change (account_id, first_period, plan_id)
+    values ({id}, {first_period}, {new.plan_id})
+    on conflict (account_id, first_period) do update set plan_id = excluded.plan_id
+    """)
+  PlanChange { first_period, plan_id: new.plan_id }
+}
+
+fn list_plan_changes(_: SignedIn<Text>, edit tx: Tx, id: Id, paging: Paging) -> Page<PlanChange> {
+  check_account(edit tx, id)
+  rows: sql.Rows<PlanChange> =
+    "select first_period, plan_id from plan_change where account_id = {id}"
+  tx.page<PlanChange>(rows, "first_period", paging.page())
+}
+
+fn check_account(edit tx: Tx, id: Id) {
+  _ = error.found(tx.one<Text>("select id from account where id = {id}"))
 }

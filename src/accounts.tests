@@ -1,6 +1,9 @@
 import keys
 import server/scenarios
-import ./scene { add_user, night_terms, post_account, post_plan, test_keys, with_server }
+import ./scene {
+  add_user, await_rerating, post_calls, record, set_up, totals, night_terms, post_account,
+  post_plan, test_keys, with_server,
+}
 
 with scenarios, Keys, keys.KeyChecks = test_keys()
 
@@ -17,5 +20,36 @@ test "an account needs a new id, a known plan and a known time zone" {
     expect ann.post("/accounts", `{"id":"a","name":"A","plan_id":"night"}`).status() == 201
     expect ann.get("/accounts").text_at("items.0.time_zone") == "UTC"
     expect ann.get("/accounts/b").status() == 404
+  })
+}
+
+test "a change of plan applies from its period on, to new calls and to re-rating" {
+  with_server(() => {
+    ann = set_up()
+    _ = post_plan(ann, "dear", night_terms.replace("0.06", "0.50"))
+    _ = post_calls(ann, [record("early", "acme", "2027-01-10T12:00:00Z", 60)])
+    for (period, plan) in [("2027-03", "dear"), ("2027-03", "night"), ("2027-01", "dear")] {
+      body = json.object().text("plan_id", plan).finish()
+      expect ann.put("/accounts/acme/plan-changes/{period}", body).status() == 200
+    }
+
+    months = ["2026-12", "2027-02", "2027-03"]
+    _ = post_calls(ann, months.map(month => record(month, "acme", "{month}-10T12:00:00Z", 60)))
+    expect totals() == [
+      "2026-12 acme 1 0.06",
+      "2027-01 acme 1 0.06",
+      "2027-02 acme 1 0.50",
+      "2027-03 acme 1 0.06",
+    ]
+
+    for period in ["2026-12", "2027-01"] {
+      _ = ann.post("/periods/{period}/rerate", "")
+      await_rerating(ann, period)
+    }
+
+    expect totals()[..2] == ["2026-12 acme 1 0.06", "2027-01 acme 1 0.50"]
+    expect ann.get("/accounts/acme/plan-changes").int_at("items.size") == 2
+    expect ann.put("/accounts/acme/plan-changes/2027-01", `{"plan_id":"x"}`).status() == 400
+    expect ann.put("/accounts/x/plan-changes/2027-01", `{"plan_id":"dear"}`).status() == 404
   })
 }

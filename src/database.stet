@@ -83,5 +83,15 @@ pub Migrations is db.Schema {
           where period = statement.period and account_id = statement.account_id)
         """,
     ),
+    db.step(
+      "create_plan_change",
+      """
+        create table plan_change (
+          account_id text not null references account,
+          first_period text not null,
+          plan_id text not null references plan,
+          primary key (account_id, first_period))
+        """,
+    ),
   ]
 }

@@ -107,7 +107,7 @@ pub fn rerate(edit tx: Tx, key: StatementKey) {
   // after another did its job.
   if is_closed(edit tx, key.period) { return }
 
-  tariff = tariffs.load(edit tx, [key.account_id]).tariff(key.account_id)
+  tariff = tariffs.load(edit tx, [key.account_id]).tariff(key.account_id, key.period)
   var after: Text? = none
   loop {
     rows = calls().where("period = {key.period} and account_id = {key.account_id}")
@@ -154,7 +154,7 @@ pub fn post(edit tx: Tx, records: [Record]) -> List<Outcome> {
     accepted,
     Entry {},
     (entry, groups, (key, record)) => declare(edit entry, edit groups, key, record.id),
-    (entry, (key, record)) => entry.post(known.tariff(key.account_id), record),
+    (entry, (key, record)) => entry.post(known.tariff(key.account_id, key.period), record),
   )
 
   outcomes

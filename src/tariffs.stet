@@ -11,7 +11,13 @@ import ./statement { Record, Tariff }
 
 data Account is Row { id: Text, time_zone: Text, terms: json.AsText<Terms> }
 
-pub type Tariffs { accounts: Map<Text, Account>, zones: Map<Text, Zone> }
+data PlanChange is Row { account_id: Text, first_period: YearMonth, terms: json.AsText<Terms> }
+
+pub type Tariffs {
+  accounts: Map<Text, Account>,
+  changes: Map<Text, List<PlanChange>>,  // by account
+  zones: Map<Text, Zone>,
+}
 
 // An id that's no account's is left out.
 pub fn load(edit tx: Tx, account_ids: [Id]) -> Tariffs {
@@ -19,9 +25,14 @@ pub fn load(edit tx: Tx, account_ids: [Id]) -> Tariffs {
     select account.id, time_zone, terms from account join plan on plan.id = account.plan_id
     where account.id = any({account_ids})
     """)
+  changes = tx.all<PlanChange>("""
+    select account_id, first_period, terms from plan_change join plan on plan.id = plan_change.plan_id
+    where account_id = any({account_ids})
+    """)
   zone_names = Set.of(found.map(account => copy account.time_zone)).keys()
   Tariffs {
     accounts: Map.of(found, account => (account.id, account)),
+    changes: changes.group_by(change => copy change.account_id),
     zones: Map.of(zone_names, name => (name, local_time.zone_named(name))),
   }
 }
@@ -36,7 +47,12 @@ pub fn Tariffs.period_of(self, record: Record) -> YearMonth? {
   local_time.period_of(@zone_of(account), record.started_at)
 }
 
-pub fn Tariffs.tariff(self, account_id: Str) -> Tariff {
+pub fn Tariffs.tariff(self, account_id: Str, period: YearMonth) -> Tariff {
   account = @accounts.get(account_id) else panic("a statement's account was loaded")
-  Tariff { terms: account.terms.value, local: @zone_of(account) }
+  change = latest_change(@changes.get(account_id) else [], period)
+  Tariff { terms: change?.terms.value else account.terms.value, local: @zone_of(account) }
+}
+
+fn latest_change(changes: [PlanChange], period: YearMonth) -> PlanChange? {
+  changes.filter(change => change.first_period <= period).max_by(change => change.first_period)
 }
