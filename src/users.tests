@@ -1,6 +1,9 @@
 import keys
 import server/scenarios { anonymous }
-import ./scene { add_user, admin, test_keys, with_server }
+import ./scene {
+  add_user, admin, night_terms, post_account, post_calls, post_plan, record, set_up, test_keys,
+  with_server,
+}
 
 with scenarios, Keys, keys.KeyChecks = test_keys()
 
@@ -11,5 +14,45 @@ test "only the admin hands out tokens, and a new token ends the last one" {
     expect ann.put("/users/bo", grant).status() == 403
     expect admin().put("/users/ann", grant).status() == 200
     expect ann.put("/users/bo", grant).status() == 401
+  })
+}
+
+test "a user who is removed can't sign in" {
+  with_server(() => {
+    ann = add_user("ann", "staff")
+    expect admin().get("/users").json_at("items") == `[{"name":"ann","role":"staff"}]`
+    expect ann.get("/users").status() == 403 and ann.delete("/users/ann").status() == 403
+    expect admin().delete("/users/ann").status() == 204
+    expect ann.get("/plans").status() == 401 and admin().delete("/users/ann").status() == 404
+  })
+}
+
+test "finance may read everything and write nothing, and a stranger may do neither" {
+  with_server(() => {
+    (ann, fay) = (set_up(), add_user("fay", "finance"))
+    _ = post_calls(ann, [record("a", "acme", "2027-01-10T12:00:00Z", 60)])
+    _ = ann.post("/periods/2027-01/close", "")
+    for (client, read_status, write_status) in [(fay, 200, 403), (anonymous(), 401, 401)] {
+      for path in [
+        "/plans", "/plans/night", "/accounts", "/accounts/acme", "/accounts/acme/plan-changes",
+        "/calls/a", "/periods/2027-01", "/periods/2027-01/sheet.csv", "/periods/2027-01/statements",
+        "/periods/2027-01/statements/acme", "/periods/2027-01/statements/acme/calls",
+      ] {
+        expect client.get(path).status() == read_status
+      }
+
+      for reply in [
+        post_plan(client, "day", night_terms),
+        client.put("/plans/night/terms", night_terms),
+        post_account(client, "new", "night"),
+        client.put("/accounts/acme/plan-changes/2027-02", `{"plan_id":"night"}`),
+        post_calls(client, []),
+        client.post("/periods/2027-02/rerate", ""),
+        client.post("/periods/2027-02/close", ""),
+        client.post("/periods/2027-01/reopen", ""),
+      ] {
+        expect reply.status() == write_status
+      }
+    }
   })
 }
