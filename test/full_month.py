@@ -1,0 +1,135 @@
+#!/usr/bin/env python3
+"""Bills a month on two copies of the built server, in batches of the largest size, and compares
+finance's sheet with amounts that are worked out here in fractions."""
+import csv
+import io
+import json
+import math
+import os
+import subprocess
+import time
+import urllib.error
+import urllib.request
+from concurrent.futures import ThreadPoolExecutor
+from datetime import datetime, timedelta, timezone
+from fractions import Fraction
+
+TOKEN = "the-admin-token-for-this-script"
+PORTS = [int(os.environ["PORT"]) + n for n in range(2)]
+ACCOUNTS = [f"account-{n}" for n in range(50)]
+TERMS = {
+    "peak_price": 0.031, "off_peak_price": 0.007,
+    "peak_windows": [{"from": "22:00", "until": "06:00"}],
+    "minimum_seconds": 45, "increment_seconds": 10, "rounding": "up",
+}
+
+
+def send(method, path, body=None, port=PORTS[0]):
+    request = urllib.request.Request(
+        f"http://127.0.0.1:{port}{path}", method=method,
+        data=None if body is None else json.dumps(body).encode(),
+        headers={"authorization": f"Bearer {TOKEN}", "content-type": "application/json"})
+    with urllib.request.urlopen(request, timeout=120) as reply:
+        text = reply.read().decode("utf-8-sig")
+    return text if path.endswith(".csv") else json.loads(text)
+
+
+def wait_until(is_done):
+    deadline = time.monotonic() + 120
+    while not is_done():
+        assert time.monotonic() < deadline, "gave up waiting"
+        time.sleep(0.1)
+
+
+def is_up(port):
+    try:
+        return send("GET", "/plans", port=port) is not None
+    except urllib.error.URLError:
+        return False
+
+
+def record(n):
+    start = datetime(2027, 1, 1, tzinfo=timezone.utc) + timedelta(seconds=n * 263)
+    return {"id": f"call-{n}", "account_id": ACCOUNTS[n % len(ACCOUNTS)],
+            "started_at": start.isoformat(), "duration_seconds": n * 7 % 400}
+
+
+def charge(call, terms):
+    start = int(datetime.fromisoformat(call["started_at"]).timestamp())
+    duration, step = call["duration_seconds"], terms["increment_seconds"]
+    billed = max(math.ceil(duration / step) * step, terms["minimum_seconds"])
+    hours = ((start + min(n, max(duration - 1, 0))) // 3600 % 24 for n in range(billed))
+    peak = sum(hour >= 22 or hour < 6 for hour in hours)
+    return (peak * Fraction(str(terms["peak_price"]))
+            + (billed - peak) * Fraction(str(terms["off_peak_price"]))) / 60
+
+
+def check_sheet(records, terms):
+    totals = dict.fromkeys(ACCOUNTS, 0)
+    for call in records:
+        totals[call["account_id"]] += charge(call, terms)
+    send("POST", "/periods/2027-01/close")
+    rows = csv.DictReader(io.StringIO(send("GET", "/periods/2027-01/sheet.csv")))
+    assert ({row["account_id"]: Fraction(row["amount_due"]) * 100 for row in rows}
+            == {account: math.ceil(total * 100) for account, total in totals.items()})
+
+
+def rerate(period):
+    send("POST", f"/periods/{period}/rerate")
+    wait_until(lambda: send("GET", f"/periods/{period}")["status"] == "open")
+
+
+def bill_a_month():
+    send("POST", "/plans", {"id": "night", "terms": TERMS})
+    for account in ACCOUNTS:
+        send("POST", "/accounts", {"id": account, "name": account, "plan_id": "night"})
+
+    # Each batch goes to both servers at once.
+    records = [record(n) for n in range(10_000)]
+    posts = [({"records": records[at:at + 1000]}, port)
+             for at in range(0, len(records), 1000) for port in PORTS]
+    with ThreadPoolExecutor(6) as pool:
+        receipts = list(pool.map(lambda post: send("POST", "/calls", *post), posts))
+    assert sum(receipt["rated"] for receipt in receipts) == len(records)
+    assert sum(receipt["duplicates"] for receipt in receipts) == len(records)
+    check_sheet(records, TERMS)
+
+    corrected = {**TERMS, "peak_price": 0.013, "increment_seconds": 7}
+    send("PUT", "/plans/night/terms", corrected)
+    send("POST", "/periods/2027-01/reopen")
+    rerate("2027-01")
+    check_sheet(records, corrected)
+
+
+def bill_the_largest_calls():
+    """The longest ids and calls, under the most windows, and more calls than a re-rating's page."""
+    account = "a" * 128
+    terms = {**TERMS, "peak_price": 1000, "off_peak_price": 0, "peak_windows": [
+        {"from": f"{hour:02}:00", "until": f"{hour + 1:02}:00"} for hour in range(0, 24, 2)]}
+    send("POST", "/plans", {"id": "striped", "terms": terms})
+    send("POST", "/accounts", {"id": account, "name": "A", "plan_id": "striped"})
+    for numbers in [range(1000), range(1000, 1001)]:
+        send("POST", "/calls", {"records": [
+            {"id": f"{n:0128}", "account_id": account, "started_at": "2027-02-01T00:00:00Z",
+             "duration_seconds": 604_800} for n in numbers]})
+
+    path, peak_minutes = f"/periods/2027-02/statements/{account}", 1001 * 7 * 12 * 60
+    assert send("GET", path)["amount_due"] == 1000 * peak_minutes
+    assert [len(call["pieces"]) for call in send("GET", f"{path}/calls")["items"]] == [168] * 500
+    send("PUT", "/plans/striped/terms", {**terms, "peak_price": 2})
+    rerate("2027-02")
+    assert send("GET", path)["amount_due"] == 2 * peak_minutes
+
+
+servers = [
+    subprocess.Popen([os.environ["PROGRAM"]],
+                     env={**os.environ, "PORT": str(port), "ADMIN_TOKEN": TOKEN})
+    for port in PORTS]
+try:
+    wait_until(lambda: all(is_up(port) for port in PORTS))
+    bill_a_month()
+    bill_the_largest_calls()
+finally:
+    for server in servers:
+        server.terminate()
+        server.wait()
