@@ -1,5 +1,6 @@
 import keys
 import tasks
+import time
 import server/db
 import server/scenarios { TestClient, kill, start, wait }
 import server/test_db
@@ -50,6 +51,18 @@ test "a closed period isn't re-rated" {
     _ = ann.post("/periods/2027-01/close", "")
     expect ann.post("/periods/2027-01/rerate", "").text_at("code") == "period_closed"
     wait(10s)
+    expect totals() == before
+  })
+}
+
+test "a job that runs late leaves a closed period alone" {
+  with_server(() => {
+    _ = set_up_correction().post("/periods/2027-01/close", "")
+    key = StatementKey { period: time.YearMonth { year: 2027, month: 1 }, account_id: "acme" }
+    with db.Pool = db.new_pool(), db.Db = test_db.of_scene() {
+      db.transaction(tx => ledger.rerate(edit tx, key))
+    }
+
     expect totals() == before
   })
 }

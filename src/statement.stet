@@ -49,6 +49,8 @@ pub fn Totals.is_consistent(self) -> Bool { @amount_due == money.to_cents(@total
 
 fn Tariff.rate(self, started_at: CallStart, duration_seconds: CallSeconds) -> RatedCall {
   claim result.started_at == started_at and result.duration_seconds == duration_seconds
+  spec expected = rating.rate(@terms, local_time.timeline(@local, started_at, duration_seconds))
+  claim result.billed_seconds == expected.billed_seconds and result.pieces.value == expected.pieces
   claim result.billed_seconds >= max(duration_seconds, @terms.minimum_seconds)
   claim result.pieces.value.sum(piece => piece.seconds) == result.billed_seconds
   claim result.peak_price == @terms.peak_price and result.off_peak_price == @terms.off_peak_price
