@@ -24,3 +24,26 @@
 5. Money is rounded once, when a period's total becomes the amount due, and by less than a cent.
 6. Re-rating prices every call of the period by its plan as it now stands, and loses or adds none.
 7. Nothing in a period changes while it's closed, and it never closes half re-rated.
+
+## Other rules
+- A window includes its start and not its end, and applies every day. Windows may overlap. One that
+  starts and ends at the same time is refused, and a plan with none has only its off-peak price.
+- Windows follow the wall clock through a change of daylight saving time. An account's time zone
+  can't be changed.
+- A start needs an offset, and may be in the future. Its fraction of a second is ignored in rating.
+- A record's id is unique across all accounts and periods, for ever. A rated call can't be edited or
+  deleted.
+- A malformed record fails its whole batch with 400. Otherwise a batch's good records are all saved
+  together, and one that was refused can be posted again.
+- Correcting a plan, or changing an account's, affects new calls at once. Rated calls, and a
+  statement's rounding rule, change only when their period is re-rated. Closing doesn't re-rate.
+- A plan has no history, so re-rating an old period uses its terms of today. To change prices from a
+  given month on, add a new plan and move the accounts to it.
+- Any month can be closed, even one that hasn't ended, unless it's being re-rated (409).
+- Re-rating goes a statement at a time, and batches wait for the one in hand. A statement that fails
+  is tried until it succeeds, and its period can't close until then.
+- There's one currency. A price has up to six places and is at most 1,000 a minute. A call lasts at
+  most seven days and starts in 1970 to 8999. A minimum or an increment is at most a day, and a plan
+  has at most 12 windows. A batch that would take a total past about 153 billion gets 409.
+- An id has 1 to 128 letters, digits or `-_.:@+`, and doesn't start with a dot.
+- In the sheet, an id or a name that a spreadsheet would alter or run has a `'` before it.
