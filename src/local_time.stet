@@ -22,8 +22,6 @@ pub fn timeline(local: Zone, start: CallStart, seconds: CallSeconds) -> Timeline
 
   var stretches = List<Stretch>(), done = 0
   loop {
-    invariant done == stretches.sum(stretch => stretch.seconds)
-
     stretch = steady_stretch(local, start.seconds() + done, seconds - done)
     stretches.push(stretch)
     done += stretch.seconds

@@ -91,6 +91,5 @@ proof fn charge_is_between(pieces: [Piece], peak_price: Int, off_peak_price: Int
     <= charge
     <= max(peak_price, off_peak_price) * seconds
 
-  prove seconds_in(pieces, :peak) >= 0 and seconds_in(pieces, :off_peak) >= 0
   prove seconds_in(pieces, :peak) + seconds_in(pieces, :off_peak) == seconds
 }

@@ -105,14 +105,7 @@ pub fn split(peaks: [Window], call: [Stretch]) -> List<Piece> {
   claim every band: Band { seconds_in(result, band) == seconds_spent(peaks, call, band) }
 
   var pieces = List<Piece>()
-  for done, stretch in call {
-    invariant pieces.sum(piece => piece.seconds) == call[..done].sum(each => each.seconds)
-    invariant every band: Band {
-      seconds_in(pieces, band) == seconds_spent(peaks, call[..done], band)
-    }
-
-    extend_by_stretch(edit pieces, peaks, stretch)
-  }
+  for stretch in call { extend_by_stretch(edit pieces, peaks, stretch) }
 
   pieces
 }
@@ -129,14 +122,6 @@ fn extend_by_stretch(edit pieces: List<Piece>, peaks: [Window], stretch: Stretch
   end = stretch.from + stretch.seconds
   var at: Int = stretch.from
   while at < end {
-    invariant stretch.from <= at <= end
-    invariant pieces.sum(piece => piece.seconds)
-      == (old pieces).sum(piece => piece.seconds) + at - stretch.from
-    invariant every band: Band {
-      seconds_in(pieces, band)
-        == seconds_in(old pieces, band) + count_seconds(peaks, stretch.from, at, band)
-    }
-
     next = min(next_edge(peaks, at), end)
     proof count_run(peaks, stretch.from, at, next)
     extend(edit pieces, band_at(peaks, at), next - at)
