@@ -60,7 +60,8 @@ Proved, for every input on which the code returns:
 - Billed seconds are the duration rounded up to the increment, or the minimum if that's more.
 - A call's pieces add up to its billed seconds. Given where its seconds fell on the clock, it's
   charged the peak price for those in a window, even across midnight, and the off-peak price for the
-  rest, with the added seconds at the price of its last. Finding the local time is only tested.
+  rest. The seconds that rounding adds are all at one of those prices. That it's the price of the
+  call's last second is only tested, as is finding the local time.
 - No call costs more than it would all at the dearer price, or less than all at the cheaper.
 - Adding or re-rating a call keeps its statement's total equal to the sum of its calls' charges.
 - The amount due is that total rounded by the statement's rule, and is less than a cent from it.
