@@ -13,6 +13,9 @@
 - **What is a billing period, and whose clock do the windows follow?** A calendar month, and the
   clock of the account's time zone. A call belongs wholly to the month in which it starts.
 - **May a closed period change?** No. It refuses late calls and re-rating until staff reopen it.
+- **What if a plan is corrected, or an account is moved to another, during a re-rating?** The change
+  is accepted, and the re-rating does the accounts concerned again, so it ends with every call at
+  the newest terms. The other choices were to refuse the change, or to finish at the older terms.
 
 ## Rules that must always hold
 1. A call's billed seconds are its duration rounded up to the increment, and never less than the
@@ -40,8 +43,9 @@
 - A plan has no history, so re-rating an old period uses its terms of today. To change prices from a
   given month on, add a new plan and move the accounts to it.
 - Any month can be closed, even one that hasn't ended, unless it's being re-rated (409).
-- Re-rating goes a statement at a time, and batches wait for the one in hand. A statement that fails
-  is tried until it succeeds, and its period can't close until then.
+- Re-rating goes a statement at a time. Batches, corrections and changes of plan wait up to two
+  minutes for the one in hand. A statement that fails is tried until it succeeds, and its period
+  can't close until then.
 - There's one currency. A price has up to six places and is at most 1,000 a minute. A call lasts at
   most seven days and starts in 1970 to 8999. A minimum or an increment is at most a day, and a plan
   has at most 12 windows. A batch that would take a total past about 153 billion gets 409.

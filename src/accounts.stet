@@ -8,14 +8,19 @@ import server/db { Page, Tx }
 import server/http { Created, SignedIn, Staff }
 import server/verbs { Verbs }
 import ./ids { Id }
+import ./ledger
 import ./paging { Paging }
 
 pub fn add_routes(edit router: http.Router<Text>) {
   router.change("POST /accounts", add_account)
   router.read("GET /accounts", list_accounts)
   router.read("GET /accounts/:id", show_account)
-  router.change("PUT /accounts/:id/plan-changes/:first_period", change_plan)
   router.query("GET /accounts/:id/plan-changes", list_plan_changes)
+
+  // This may have to wait while a large statement is re-rated.
+  router.with(http.Options { time_limit: 2m }, group => {
+    group.change("PUT /accounts/:id/plan-changes/:first_period", change_plan)
+  })
 }
 
 type Name = Text where 1 <= it.char_count() <= 200
@@ -67,11 +72,7 @@ fn change_plan(
 ) -> PlanChange {
   check_account(edit tx, id)
   check_plan(edit tx, new.plan_id)
-  tx.execute("""
-    insert into plan_change (account_id, first_period, plan_id)
-    values ({id}, {first_period}, {new.plan_id})
-    on conflict (account_id, first_period) do update set plan_id = excluded.plan_id
-    """)
+  ledger.change_plan(edit tx, id, first_period, new.plan_id)
   PlanChange { first_period, plan_id: new.plan_id }
 }
 

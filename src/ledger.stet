@@ -1,5 +1,5 @@
-// The only module that writes statements, rated calls and closed periods. Other modules get
-// read-only rows.
+// The only module that writes statements, rated calls and closed periods, or changes what an
+// account's calls are rated by. Other modules get read-only rows.
 import error
 import json { Json }
 import sql { Row }
@@ -10,6 +10,7 @@ import server/jobs_sql
 import server/row
 import server/tables
 import ./ids { Id }
+import ./rating { Terms }
 import ./statement { Entry, Record }
 import ./tariffs { Tariffs }
 
@@ -32,6 +33,7 @@ fn take_turn(edit tx: Tx) { tx.must_change("update ledger_turn set turns = turns
 
 pub data StatementKey { period: YearMonth, account_id: Id }
 pub StatementKey is Json { is_saved = true }
+StatementKey is Row
 
 // Says where an entry is stored. Its call shares the lock of its statement.
 fn declare(edit entry: Entry, edit groups: db_group.Groups, key: StatementKey, call_id: Id) {
@@ -85,7 +87,8 @@ pub Reratings is jobs_sql.Queue<Text> {
 
 pub fn awaiting_rerating(edit tx: Tx, period: YearMonth) -> Int {
   row.required(tx.one<Int>("""
-    select count(*) from st_jobs where queue = 'reratings' and owner = {period} and status <> 'done'
+    select count(distinct value) from st_jobs
+    where queue = 'reratings' and owner = {period} and status <> 'done'
     """))
 }
 
@@ -125,6 +128,39 @@ pub fn rerate(edit tx: Tx, key: StatementKey) {
 }
 
 data CallId is Row { id: Id }
+
+// ## Changing what calls are rated by
+// Calls that are already rated keep their charges until their period is re-rated.
+pub fn correct_plan(edit tx: Tx, plan_id: Id, terms: Terms) {
+  take_turn(edit tx)
+  tx.must_change("update plan set terms = {json.AsText(terms)} where id = {plan_id}")
+  account_ids = tx.all<Id>("""
+    select id from account where plan_id = {plan_id}
+    union select account_id from plan_change where plan_id = {plan_id}
+    """)
+  restart_reratings(edit tx, account_ids)
+}
+
+pub fn change_plan(edit tx: Tx, account_id: Id, first_period: YearMonth, plan_id: Id) {
+  take_turn(edit tx)
+  tx.execute("""
+    insert into plan_change (account_id, first_period, plan_id)
+    values ({account_id}, {first_period}, {plan_id})
+    on conflict (account_id, first_period) do update set plan_id = excluded.plan_id
+    """)
+  restart_reratings(edit tx, [account_id])
+}
+
+// A re-rating that's under way may have done these accounts by the terms that have just changed. It
+// has to do them again, or it would end with some at the old prices and some at the new.
+fn restart_reratings(edit tx: Tx, account_ids: [Id]) {
+  keys = tx.all<StatementKey>("""
+    select period, account_id from {statements()}
+    where account_id = any({account_ids})
+      and period in (select owner from st_jobs where queue = 'reratings' and status <> 'done')
+    """)
+  for key in keys { Reratings {}.add(edit tx, "{key.period}", key) }
+}
 
 // ## Posting
 // A `duplicate` is the same record again. A `conflict` has a rated id, and other details.

@@ -6,6 +6,7 @@ import server/db { Page, Tx }
 import server/http { Created, SignedIn, Staff }
 import server/verbs { Verbs }
 import ./ids { Id }
+import ./ledger
 import ./paging { Paging }
 import ./rating { Terms }
 
@@ -13,7 +14,11 @@ pub fn add_routes(edit router: http.Router<Text>) {
   router.change("POST /plans", add_plan)
   router.read("GET /plans", list_plans)
   router.read("GET /plans/:id", show_plan)
-  router.change("PUT /plans/:id/terms", correct_plan)
+
+  // This may have to wait while a large statement is re-rated.
+  router.with(http.Options { cpu: 5s, time_limit: 2m }, group => {
+    group.change("PUT /plans/:id/terms", correct_plan)
+  })
 }
 
 data Plan is Json { id: Id, terms: Terms }
@@ -40,8 +45,7 @@ fn show_plan(_: SignedIn<Text>, id: Id) -> Plan {
   error.found(db.one<PlanRow>("select * from plan where id = {id}")).plan()
 }
 
-// Calls that are already rated keep their charges until their period is re-rated.
 fn correct_plan(_: Staff<Text>, edit tx: Tx, id: Id, terms: Terms) -> Plan {
-  tx.must_change("update plan set terms = {json.AsText(terms)} where id = {id}")
+  ledger.correct_plan(edit tx, id, terms)
   Plan { id, terms }
 }

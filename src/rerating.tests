@@ -5,7 +5,8 @@ import server/db
 import server/scenarios { TestClient, kill, start, wait }
 import server/test_db
 import ./scene {
-  await_rerating, night_terms, post_calls, record, set_up, test_keys, totals, with_server,
+  await_rerating, night_terms, post_account, post_calls, post_plan, record, set_up, test_keys,
+  totals, with_server,
 }
 
 with scenarios, Keys, keys.KeyChecks = test_keys()
@@ -113,5 +114,125 @@ test "calls that are posted during a re-rating are all kept" {
 
     await_rerating(ann, "2027-01")
     expect totals()[0] == "2027-01 acme 3 0.32"
+  })
+}
+
+// ## Changes while a re-rating is under way
+// Gives two accounts the same call on one plan, doubles its price, and starts a re-rating. That's
+// held halfway while `meanwhile` runs. Then it's let go, and the period is closed.
+fn interrupt_rerating(meanwhile: fn(TestClient)) {
+  ann = set_up()
+  _ = post_calls(ann, [record("a", "acme", noon, 60), record("b", "berlin", noon, 60)])
+  _ = ann.put("/plans/night/terms", night_terms.replace("0.06", "0.12"))
+  with db.Pool = db.new_pool(), db.Db = test_db.of_scene() {
+    _ = db.execute("""
+      alter table statement add constraint jam check (account_id <> 'berlin') not valid
+      """)
+    expect ann.post("/periods/2027-01/rerate", "").status() == 202
+    wait(5s)
+    expect totals() == ["2027-01 acme 1 0.12", "2027-01 berlin 1 0.06"]
+
+    meanwhile(ann)
+    wait(5s)
+    expect ann.post("/periods/2027-01/close", "").text_at("code") == "period_rerating"
+    _ = db.execute("alter table statement drop constraint jam")
+  }
+
+  await_rerating(ann, "2027-01")
+  expect ann.post("/periods/2027-01/close", "").status() == 200
+}
+
+const half_dollar_terms: Text = night_terms.replace("0.06", "0.50")
+
+test "a correction during a re-rating reaches the statements that it had already done" {
+  with_server(() => {
+    interrupt_rerating(ann => {
+      expect ann.put("/plans/night/terms", half_dollar_terms).status() == 200
+    })
+
+    expect totals() == ["2027-01 acme 1 0.50", "2027-01 berlin 1 0.50"]
+  })
+}
+
+test "a second re-rating during the first counts each statement once" {
+  with_server(() => {
+    interrupt_rerating(ann => {
+      _ = ann.put("/plans/night/terms", half_dollar_terms)
+      expect ann.post("/periods/2027-01/rerate", "").int_at("awaiting_rerating") == 2
+    })
+
+    expect totals() == ["2027-01 acme 1 0.50", "2027-01 berlin 1 0.50"]
+  })
+}
+
+test "a move to another plan during a re-rating is followed, as is a correction of that plan" {
+  with_server(() => {
+    is_corrected = each(false, true)
+    interrupt_rerating(ann => {
+      _ = post_plan(ann, "dear", half_dollar_terms)
+      expect ann.put("/accounts/acme/plan-changes/2027-01", `{"plan_id":"dear"}`).status() == 200
+      wait(5s)
+      if is_corrected {
+        _ = ann.put("/plans/dear/terms", night_terms.replace("0.06", "0.70"))
+      }
+    })
+
+    due = if is_corrected { "0.70" } else { "0.50" }
+    expect totals() == ["2027-01 acme 1 {due}", "2027-01 berlin 1 0.12"]
+  })
+}
+
+test "a correction during a re-rating reaches the period's newest calls, and no other period" {
+  with_server(() => {
+    interrupt_rerating(ann => {
+      _ = post_account(ann, "new", "night")
+      _ = post_calls(ann, [
+        record("c", "new", noon, 60),
+        record("d", "acme", "2027-02-10T12:00:00Z", 60),
+      ])
+      _ = ann.put("/plans/night/terms", half_dollar_terms)
+    })
+
+    expect totals() == [
+      "2027-01 acme 1 0.50",
+      "2027-01 berlin 1 0.50",
+      "2027-01 new 1 0.50",
+      "2027-02 acme 1 0.12",
+    ]
+  })
+}
+
+test "a correction of another plan gives a re-rating no more to do" {
+  with_server(() => {
+    interrupt_rerating(ann => {
+      _ = post_plan(ann, "unused", night_terms)
+      _ = ann.put("/plans/unused/terms", half_dollar_terms)
+      expect ann.get("/periods/2027-01").int_at("awaiting_rerating") == 1
+    })
+  })
+}
+
+test "a correction that races a re-rating and a batch leaves like calls at one price" {
+  set_time_limit(5m)
+  with_server(() => {
+    (ann, delay) = (set_up(), each(0ms, 500ms))
+    _ = post_account(ann, "new", "night")
+    _ = post_calls(ann, [record("a", "acme", noon, 60), record("b", "berlin", noon, 60)])
+    _ = ann.put("/plans/night/terms", night_terms.replace("0.06", "0.12"))
+    statuses = simulate(only: [], () => {
+      tasks.map_index(3, n => {
+        if n == 0 { return ann.post("/periods/2027-01/rerate", "").status() }
+        if n == 1 {
+          return post_calls(ann, [record("c", "new", noon, 60)]).status()
+        }
+
+        wait(delay)
+        ann.put("/plans/night/terms", half_dollar_terms).status()
+      })
+    })
+
+    await_rerating(ann, "2027-01")
+    expect statuses == [202, 200, 200]
+    expect test_db.rows("select distinct amount_due from statement").size == 1
   })
 }

@@ -101,6 +101,31 @@ def bill_a_month():
     check_sheet(records, corrected)
 
 
+def correct_a_plan_during_a_rerating():
+    """Accounts with the same calls owe the same, though one server corrects their plan when the
+    re-rating has done only some of them."""
+    accounts = [f"twin-{n}" for n in range(300)]
+    send("POST", "/plans", {"id": "flat", "terms": {**TERMS, "off_peak_price": 1}})
+    for account in accounts:
+        send("POST", "/accounts", {"id": account, "name": account, "plan_id": "flat"})
+    send("POST", "/calls", {"records": [
+        {"id": account, "account_id": account, "started_at": "2027-03-10T12:00:00Z",
+         "duration_seconds": 60} for account in accounts]})
+
+    send("PUT", "/plans/flat/terms", {**TERMS, "off_peak_price": 54})
+    send("POST", "/periods/2027-03/rerate")
+    wait_until(lambda: send("GET", "/periods/2027-03")["awaiting_rerating"] < len(accounts))
+    send("PUT", "/plans/flat/terms", {**TERMS, "off_peak_price": 72}, PORTS[1])
+    was_in_time = send("GET", "/periods/2027-03")["status"] == "rerating"
+    wait_until(lambda: send("GET", "/periods/2027-03")["status"] == "open")
+    send("POST", "/periods/2027-03/close")
+    rows = csv.DictReader(io.StringIO(send("GET", "/periods/2027-03/sheet.csv")))
+    amounts = [row["amount_due"] for row in rows]
+
+    # On a busy machine the re-rating can end first, and the accounts still have to agree.
+    assert amounts == ["72.00" if was_in_time else amounts[0]] * len(accounts)
+
+
 def bill_the_largest_calls():
     """The longest ids and calls, under the most windows, and more calls than a re-rating's page."""
     account = "a" * 128
@@ -128,6 +153,7 @@ servers = [
 try:
     wait_until(lambda: all(is_up(port) for port in PORTS))
     bill_a_month()
+    correct_a_plan_during_a_rerating()
     bill_the_largest_calls()
 finally:
     for server in servers:
