@@ -64,7 +64,7 @@ fn closed_periods(edit tx: Tx) -> Set<YearMonth> {
 
 pub fn close(edit tx: Tx, period: YearMonth) {
   take_turn(edit tx)
-  if awaiting_rerating(edit tx, period) > 0 {
+  if is_being_rerated(edit tx, period) {
     fail error.conflict("the period is still being re-rated", code: "period_rerating")
   }
 
@@ -92,6 +92,14 @@ pub fn awaiting_rerating(edit tx: Tx, period: YearMonth) -> Int {
     """))
 }
 
+// Every job asks this, so it stops at the first that it finds.
+fn is_being_rerated(edit tx: Tx, period: YearMonth) -> Bool {
+  tx.one<Int>("""
+    select 1 from st_jobs where queue = 'reratings' and owner = {period} and status <> 'done' limit 1
+    """)
+    is not none
+}
+
 pub fn start_rerating(edit tx: Tx, period: YearMonth) {
   take_turn(edit tx)
   if is_closed(edit tx, period) {
@@ -106,9 +114,9 @@ pub fn start_rerating(edit tx: Tx, period: YearMonth) {
 pub fn rerate(edit tx: Tx, key: StatementKey) {
   take_turn(edit tx)
 
-  // A period only closes once its jobs are done. So this is a server that froze, and has woken
-  // after another did its job.
-  if is_closed(edit tx, key.period) { return }
+  // This is a server that froze, and has woken after another did its job. The period may have
+  // closed since, or its plan changed, and then this statement alone would get the new terms.
+  if not is_being_rerated(edit tx, key.period) { return }
 
   tariff = tariffs.load(edit tx, [key.account_id]).tariff(key.account_id, key.period)
   var after: Text? = none

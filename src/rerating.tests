@@ -56,9 +56,10 @@ test "a closed period isn't re-rated" {
   })
 }
 
-test "a job that runs late leaves a closed period alone" {
+test "a job that runs late leaves a period alone, whether it's closed or open" {
   with_server(() => {
-    _ = set_up_correction().post("/periods/2027-01/close", "")
+    (ann, is_closed) = (set_up_correction(), each(true, false))
+    if is_closed { _ = ann.post("/periods/2027-01/close", "") }
     key = StatementKey { period: time.YearMonth { year: 2027, month: 1 }, account_id: "acme" }
     with db.Pool = db.new_pool(), db.Db = test_db.of_scene() {
       db.transaction(tx => ledger.rerate(edit tx, key))
