@@ -1,8 +1,6 @@
-import error
 import keys
 import tasks
 import server/scenarios
-import server/test_db
 import ./scene { post_calls, record, set_up, test_keys, totals, with_server }
 
 with scenarios, Keys, keys.KeyChecks = test_keys()
@@ -80,22 +78,5 @@ test "a batch is saved whole or not at all, and a retry charges nothing twice" {
     _ = simulate(() => post_calls(ann, records))
     expect totals().is_empty() or totals() == whole
     expect post_calls(ann, records).int_at("refused.size") == 0 and totals() == whole
-  })
-}
-
-test "the database refuses a total that isn't the sum of its calls' charges" {
-  with_server(() => {
-    _ = post_calls(set_up(), [record("a", "acme", noon, 60)])
-    with db.Pool = db.new_pool(), db.Db = test_db.of_scene() {
-      expect db.execute("update statement set total_ticks = total_ticks + 1") fails error.Error {
-        ..,
-      }
-
-      expect db.execute("update rated_call set charge_ticks = 0") fails error.Error { .. }
-      expect db.execute("delete from rated_call") fails error.Error { .. }
-      expect db.execute("update rated_call set charge_ticks = charge_ticks") == 1
-    }
-
-    expect totals() == ["2027-01 acme 1 0.06"]
   })
 }

@@ -93,5 +93,39 @@ pub Migrations is db.Schema {
           primary key (account_id, first_period))
         """,
     ),
+
+    // Every figure that finance gets for a statement follows from its calls. The index has all that
+    // the first rule reads of them.
+    db.step(
+      "index_call_sums",
+      """
+        create index concurrently if not exists rated_call_sums on rated_call (period, account_id, id)
+          include (billed_seconds, charge_ticks)
+        """,
+    ),
+    db.step("drop_call_index", "drop index concurrently if exists rated_call_by_statement"),
+    db_rules.always(
+      "totals_are_sums_of_calls",
+      "statement",
+      """
+        (calls, billed_seconds, total_ticks) = (
+          select count(*), coalesce(sum(billed_seconds), 0), coalesce(sum(charge_ticks), 0)
+          from rated_call where period = statement.period and account_id = statement.account_id)
+        """,
+    ),
+    db_rules.drop("total_is_sum_of_charges"),
+    db_rules.always(
+      "amount_due_is_total_rounded",
+      "statement",
+      """
+        amount_due * 100 = case rounding
+          when 'down' then total_ticks / 600000
+          when 'up' then total_ticks / 600000 + (total_ticks % 600000 > 0)::int
+          when 'half_up' then total_ticks / 600000 + (total_ticks % 600000 >= 300000)::int
+          when 'half_even' then total_ticks / 600000
+            + (total_ticks % 600000 + total_ticks / 600000 % 2 > 300000)::int
+          end
+        """,
+    ),
   ]
 }

@@ -65,12 +65,12 @@ pub fn post_calls(client: TestClient, records: [Text]) -> Reply {
 }
 
 // Lists each stored statement's period, account, count of calls and amount due. It first has the
-// database check that every total is the sum of its calls' charges.
+// database check that every statement's totals are the sums over its calls.
 pub fn totals() -> List<Text> {
   expect test_db.rows("""
-    select 1 from statement where total_ticks is distinct from (
-      select sum(charge_ticks) from rated_call
-      where (period, account_id) = (statement.period, statement.account_id))
+    (select period, account_id, calls, billed_seconds, total_ticks from statement)
+    except (select period, account_id, count(*), sum(billed_seconds), sum(charge_ticks)
+      from rated_call group by 1, 2)
     """)
     .is_empty()
   test_db.rows("select period, account_id, calls, amount_due from statement order by 1, 2")
