@@ -127,5 +127,43 @@ pub Migrations is db.Schema {
           end
         """,
     ),
+
+    // A call's record is kept for ever, or its id could be charged again.
+    db_rules.on_delete("call_is_never_deleted", "rated_call", "false"),
+    db_rules.on_update(
+      "call_keeps_its_record",
+      "rated_call",
+      """
+        (new.id, new.period, new.account_id, new.started_at, new.duration_seconds)
+          = (old.id, old.period, old.account_id, old.started_at, old.duration_seconds)
+        """,
+    ),
+
+    // Nothing in a period changes while it's closed.
+    db_rules.on_insert(
+      "call_added_while_open",
+      "rated_call",
+      "not exists (select 1 from closed_period where period = new.period)",
+    ),
+    db_rules.on_update(
+      "call_changed_while_open",
+      "rated_call",
+      "not exists (select 1 from closed_period where period = new.period)",
+    ),
+    db_rules.on_insert(
+      "statement_added_while_open",
+      "statement",
+      "not exists (select 1 from closed_period where period = new.period)",
+    ),
+    db_rules.on_update(
+      "statement_changed_while_open",
+      "statement",
+      "not exists (select 1 from closed_period where period in (old.period, new.period))",
+    ),
+    db_rules.on_delete(
+      "statement_deleted_while_open",
+      "statement",
+      "not exists (select 1 from closed_period where period = old.period)",
+    ),
   ]
 }

@@ -5,7 +5,7 @@ import sql
 import server/scenarios
 import server/test_db
 import ./money { Rounding }
-import ./scene { post_calls, record, set_up, test_keys, totals, with_server }
+import ./scene { post_account, post_calls, record, set_up, test_keys, totals, with_server }
 
 with scenarios, Keys, keys.KeyChecks = test_keys()
 
@@ -68,5 +68,72 @@ test "the database takes the amount due that each rounding rule gives, and no ot
         }
       }
     }
+  })
+}
+
+test "the database keeps each rated call's record" {
+  with_server(() => {
+    _ = post_calls(set_up(), [record("a", "acme", noon, 60)])
+    expect broken_rule(["delete from rated_call", "delete from statement"])
+      == "call_is_never_deleted"
+
+    kept: Text? = "call_keeps_its_record"
+    expect broken_rule(["update rated_call set id = 'b'"]) == kept
+    expect broken_rule(["update rated_call set started_at = started_at + interval '1 hour'"])
+      == kept
+    expect broken_rule(["update rated_call set duration_seconds = 59"]) == kept
+    expect broken_rule([
+      "insert into statement values ('2027-02', 'acme', 1, 60, 3600000, 'up', 0.06)",
+      "update rated_call set period = '2027-02'",
+      "delete from statement where period = '2027-01'",
+    ]) == kept
+    expect broken_rule([
+      "insert into statement values ('2027-01', 'berlin', 1, 60, 3600000, 'up', 0.06)",
+      "update rated_call set account_id = 'berlin'",
+      "delete from statement where account_id = 'acme'",
+    ]) == kept
+  })
+}
+
+// Each of these keeps every total right, so it's only refused if January is closed.
+table Write          | rule: Str {
+  add_call           | "call_added_while_open"
+  change_call        | "call_changed_while_open"
+  add_statement      | "statement_added_while_open"
+  change_statement   | "statement_changed_while_open"
+  move_statement_in  | "statement_changed_while_open"
+  move_statement_out | "statement_changed_while_open"
+  delete_statement   | "statement_deleted_while_open"
+}
+
+fn Write.broken_rule(self) -> Text? {
+  broken_rule(match self {
+    :add_call => [
+      "insert into rated_call values ('b', '2027-01', 'acme', now(), 0, 0, '[]', 0, 0, 0)",
+      "update statement set calls = 2 where account_id = 'acme'",
+    ]
+    :change_call => ["update rated_call set peak_price = 1"]
+    :add_statement => ["insert into statement values ('2027-01', 'new', 0, 0, 0, 'up', 0)"]
+    :change_statement => ["update statement set rounding = 'down' where account_id = 'acme'"]
+    :move_statement_in => ["update statement set period = '2027-01' where account_id = 'new'"]
+    :move_statement_out => ["update statement set period = '2027-02' where account_id = 'berlin'"]
+    :delete_statement => ["delete from statement where account_id = 'berlin'"]
+  })
+}
+
+test "the database refuses each write to a period for as long as it's closed" {
+  with_server(() => {
+    (ann, write) = (set_up(), each(Write.all))
+    _ = post_account(ann, "new", "night")
+    _ = post_calls(ann, [record("a", "acme", noon, 60)])
+    expect broken_rule([
+      "insert into statement values ('2027-01', 'berlin', 0, 0, 0, 'up', 0)",
+      "insert into statement values ('2027-02', 'new', 0, 0, 0, 'up', 0)",
+    ]) is none
+
+    for period in ["2026-12", "2027-01"] { _ = ann.post("/periods/{period}/close", "") }
+    expect write.broken_rule() == write.rule
+    _ = ann.post("/periods/2027-01/reopen", "")
+    expect write.broken_rule() is none
   })
 }
