@@ -41,6 +41,22 @@ test "an id that's already rated changes nothing, whatever else its record says"
   })
 }
 
+test "of the records that share an id in a batch, the first good one is rated" {
+  with_server(() => {
+    (ann, good) = (set_up(), record("a", "acme", noon, 60))
+    reply = post_calls(ann, [
+      record("a", "nobody", noon, 60),
+      good,
+      record("a", "berlin", noon, 60),
+      good,
+    ])
+    expect reply.int_at("rated") == 1 and reply.int_at("duplicates") == 1
+    expect reply.json_at("refused")
+      == `[{"index":0,"id":"a","reason":"unknown_account"},{"index":2,"id":"a","reason":"conflict"}]`
+    expect totals() == ["2027-01 acme 1 0.06"]
+  })
+}
+
 test "a malformed record refuses its whole batch" {
   with_server(() => {
     ann = set_up()

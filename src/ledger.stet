@@ -9,9 +9,10 @@ import server/db_group
 import server/jobs_sql
 import server/row
 import server/tables
+import ./batch { Outcome, Posting }
 import ./ids { Id }
 import ./rating { Terms }
-import ./statement { Entry, Record }
+import ./statement { Entry, Record, StatementKey }
 import ./tariffs { Tariffs }
 
 pub type Statements {}
@@ -30,10 +31,6 @@ pub fn calls() -> sql.Rows<Calls> { Calls.rows().read_only() }
 // has read is still true when it commits. Batches share accounts, so as serializable transactions
 // they would keep conflicting and starting again.
 fn take_turn(edit tx: Tx) { tx.must_change("update ledger_turn set turns = turns + 1") }
-
-pub data StatementKey { period: YearMonth, account_id: Id }
-pub StatementKey is Json { is_saved = true }
-StatementKey is Row
 
 // Says where an entry is stored. Its call shares the lock of its statement.
 fn declare(edit entry: Entry, edit groups: db_group.Groups, key: StatementKey, call_id: Id) {
@@ -171,37 +168,31 @@ fn restart_reratings(edit tx: Tx, account_ids: [Id]) {
 }
 
 // ## Posting
-// A `duplicate` is the same record again. A `conflict` has a rated id, and other details.
-pub type Outcome = rated | duplicate | conflict | unknown_account | period_closed
-pub Outcome is Json
-
 // Returns an outcome for each record, in order. Only those that are `rated` change anything.
 pub fn post(edit tx: Tx, records: [Record]) -> List<Outcome> {
-  take_turn(edit tx)
-  known = tariffs.load(edit tx, records.map(record => copy record.account_id))
-  closed = closed_periods(edit tx)
-  var rated = already_rated(edit tx, records)
-  var accepted = List<(StatementKey, Record)>(), outcomes = List<Outcome>()
-  for record in records {
-    match place(record, rated, known, closed) {
-      :skip(outcome) => outcomes.push(outcome)
-      :add_to(key) => {
-        accepted.push((key, record))
-        rated[record.id] = record
-        outcomes.push(:rated)
-      }
+  // The whole batch is sorted, by the rated ids and the closed periods that were looked up.
+  claim before batch.sort(sorting, rated, _, closed) {
+    sorting == records
+      and (any already_rated(_, asked) returned found {
+        asked == records and identical(found, rated)
+      })
+      and (any closed_periods(_) returned found { identical(found, closed) })
+  }
+
+  // What's saved is what's reported.
+  claim save.calls.size <= 1
+  claim if succeeds {
+    any batch.sort(_, _, _, _) returned sorted {
+      result == sorted.outcomes and save(postings: sorted.postings) returned _
     }
   }
 
-  _ = db_group.update_each(
-    edit tx,
-    accepted,
-    Entry {},
-    (entry, groups, (key, record)) => declare(edit entry, edit groups, key, record.id),
-    (entry, (key, record)) => entry.post(known.tariff(key.account_id, key.period), record),
-  )
-
-  outcomes
+  take_turn(edit tx)
+  known = tariffs.load(edit tx, records.map(record => copy record.account_id))
+  closed = closed_periods(edit tx)
+  sorted = batch.sort(records, already_rated(edit tx, records), known, closed)
+  save(edit tx, sorted.postings, known)
+  sorted.outcomes
 }
 
 fn already_rated(edit tx: Tx, records: [Record]) -> Map<Text, Record> {
@@ -212,25 +203,19 @@ fn already_rated(edit tx: Tx, records: [Record]) -> Map<Text, Record> {
   Map.of(found, record => (record.id, record))
 }
 
-type Placement = add_to(StatementKey) | skip(Outcome)
-
-fn place(
-  record: Record,
-  rated: Map<Text, Record>,
-  known: Tariffs,
-  closed: Set<YearMonth>,
-) -> Placement {
-  // An id that's already rated is never added again, to any account or period.
-  claim rated.has(record.id) == (result is :skip(:duplicate | :conflict))
-  claim if result is :add_to(key) {
-    key.account_id == record.account_id and not closed.has(key.period)
+fn save(edit tx: Tx, postings: [Posting], known: Tariffs) {
+  claim if succeeds {
+    db_group.update_each<Posting, Entry, ()>(items: postings) returned _
   }
 
-  if rated.get(record.id) is some(earlier) {
-    return :skip(if earlier == record { :duplicate } else { :conflict })
-  }
-
-  period = known.period_of(record) else return :skip(:unknown_account)
-  if closed.has(period) { return :skip(:period_closed) }
-  :add_to(StatementKey { period, account_id: record.account_id })
+  _ = db_group.update_each(
+    edit tx,
+    postings,
+    Entry {},
+    (entry, groups, Posting { key, record }) => declare(edit entry, edit groups, key, record.id),
+    (entry, Posting { key, record }) => entry.post(
+      known.tariff(key.account_id, key.period),
+      record,
+    ),
+  )
 }

@@ -4,7 +4,8 @@ import tasks
 import server/db
 import server/jobs
 import server/jobs_sql { Queue }
-import ./ledger { Reratings, StatementKey }
+import ./ledger { Reratings }
+import ./statement { StatementKey }
 
 // A job that keeps failing isn't given up, so its period can't be closed with the old charges.
 pub fn run() {

@@ -8,6 +8,7 @@ import ./scene {
   await_rerating, night_terms, post_account, post_calls, post_plan, record, set_up, test_keys,
   totals, with_server,
 }
+import ./statement { StatementKey }
 
 with scenarios, Keys, keys.KeyChecks = test_keys()
 
@@ -61,6 +62,7 @@ test "a job that runs late leaves a period alone, whether it's closed or open" {
     (ann, is_closed) = (set_up_correction(), each(true, false))
     if is_closed { _ = ann.post("/periods/2027-01/close", "") }
     key = StatementKey { period: time.YearMonth { year: 2027, month: 1 }, account_id: "acme" }
+
     with db.Pool = db.new_pool(), db.Db = test_db.of_scene() {
       db.transaction(tx => ledger.rerate(edit tx, key))
     }

@@ -4,12 +4,17 @@ import error
 import json { Json }
 import maps
 import sql { Row }
+import time { YearMonth }
 import zone { Zone }
 import ./ids { Id }
 import ./local_time { CallStart }
 import ./money { Cents, PricePerMinute, Rounding, Ticks }
 import ./rating { CallSeconds, Terms }
 import ./windows { Piece }
+
+pub data StatementKey { period: YearMonth, account_id: Id }
+pub StatementKey is Json { is_saved = true }
+pub StatementKey is Row
 
 // A call detail record, as it's posted.
 pub data Record { id: Id, account_id: Id, started_at: CallStart, duration_seconds: CallSeconds }
