@@ -4,7 +4,7 @@ import error
 import json { Json }
 import sql { Row }
 import time { YearMonth }
-import server/db { Tx }
+import server/db { Db, Tx }
 import server/db_group
 import server/jobs_sql
 import server/row
@@ -29,7 +29,7 @@ pub fn calls() -> sql.Rows<Calls> { Calls.rows().read_only() }
 
 // Every write begins with this, so writes take turns across all copies of the server, and what one
 // has read is still true when it commits. Batches share accounts, so as serializable transactions
-// they would keep conflicting and starting again.
+// they would keep conflicting and starting again. Each writer claims that it reads nothing sooner.
 fn take_turn(edit tx: Tx) { tx.must_change("update ledger_turn set turns = turns + 1") }
 
 // Says where an entry is stored. Its call shares the lock of its statement.
@@ -60,6 +60,9 @@ fn closed_periods(edit tx: Tx) -> Set<YearMonth> {
 }
 
 pub fn close(edit tx: Tx, period: YearMonth) {
+  claim before Tx.execute { is_being_rerated(_, period) returned false }
+  claim before Db.tx_read { take_turn returned _ }
+
   take_turn(edit tx)
   if is_being_rerated(edit tx, period) {
     fail error.conflict("the period is still being re-rated", code: "period_rerating")
@@ -69,6 +72,8 @@ pub fn close(edit tx: Tx, period: YearMonth) {
 }
 
 pub fn reopen(edit tx: Tx, period: YearMonth) {
+  claim before Tx.execute { take_turn returned _ }
+
   take_turn(edit tx)
   tx.execute("delete from {ClosedPeriods.rows()} where period = {period}")
 }
@@ -98,6 +103,8 @@ fn is_being_rerated(edit tx: Tx, period: YearMonth) -> Bool {
 }
 
 pub fn start_rerating(edit tx: Tx, period: YearMonth) {
+  claim before Db.tx_read { take_turn returned _ }
+
   take_turn(edit tx)
   if is_closed(edit tx, period) {
     fail error.conflict("the period is closed, so reopen it first", code: "period_closed")
@@ -109,6 +116,8 @@ pub fn start_rerating(edit tx: Tx, period: YearMonth) {
 }
 
 pub fn rerate(edit tx: Tx, key: StatementKey) {
+  claim before Db.tx_read { take_turn returned _ }
+
   take_turn(edit tx)
 
   // This is a server that froze, and has woken after another did its job. The period may have
@@ -137,6 +146,8 @@ data CallId is Row { id: Id }
 // ## Changing what calls are rated by
 // Calls that are already rated keep their charges until their period is re-rated.
 pub fn correct_plan(edit tx: Tx, plan_id: Id, terms: Terms) {
+  claim before Db.tx_read { take_turn returned _ }
+
   take_turn(edit tx)
   tx.must_change("update plan set terms = {json.AsText(terms)} where id = {plan_id}")
   account_ids = tx.all<Id>("""
@@ -147,6 +158,8 @@ pub fn correct_plan(edit tx: Tx, plan_id: Id, terms: Terms) {
 }
 
 pub fn change_plan(edit tx: Tx, account_id: Id, first_period: YearMonth, plan_id: Id) {
+  claim before Db.tx_read { take_turn returned _ }
+
   take_turn(edit tx)
   tx.execute("""
     insert into plan_change (account_id, first_period, plan_id)
@@ -170,6 +183,8 @@ fn restart_reratings(edit tx: Tx, account_ids: [Id]) {
 // ## Posting
 // Returns an outcome for each record, in order. Only those that are `rated` change anything.
 pub fn post(edit tx: Tx, records: [Record]) -> List<Outcome> {
+  claim before Db.tx_read { take_turn returned _ }
+
   // The whole batch is sorted, by the rated ids and the closed periods that were looked up.
   claim before batch.sort(sorting, rated, _, closed) {
     sorting == records

@@ -10,6 +10,7 @@ import server/db { Db, Tx }
 import server/http
 import ./access { Role }
 import ./database
+import ./ledger
 import ./plans
 import ./accounts
 import ./calls
@@ -19,7 +20,35 @@ import ./rerating
 import ./sheet
 import ./users
 
+// Only these functions write to the database. A new one that changes a statement, a period or what
+// calls are rated by belongs in ledger.stet, and needs the claim that it takes its turn.
+claim never uses Db.write except [
+  ledger.post,
+  ledger.close,
+  ledger.reopen,
+  ledger.start_rerating,
+  ledger.rerate,
+  ledger.correct_plan,
+  ledger.change_plan,
+  plans.add_plan,
+  accounts.add_account,
+  users.issue_token,
+  users.remove_user,
+]
+
 fn add_routes(edit router: http.Router<Text>) {
+  // A stranger can only ask about health, and finance can't change anything. The routes for users
+  // can't reach their table without an Admin.
+  claim before http.Router.adds(_, route, _) {
+    route.entry is :credential | :staff or route.text == "GET /healthz"
+  }
+
+  claim before http.Router.adds(_, route, _) {
+    route.entry is :staff
+      or not route.writes
+      or route.text is "PUT /users/:name" | "DELETE /users/:name"
+  }
+
   // Callers choose every id, so a write that's sent twice adds nothing twice.
   router.ignore_idempotency_keys()
 
