@@ -89,6 +89,11 @@ spec fn Entry.adds_up_with(self, others: Map<Text, RatedCall>) -> Bool {
     and totals.amount_due == money.to_cents(totals.total_ticks, totals.rounding)
 }
 
+// The total can hold this call in place of the entry's own. The limit is about 153 billion.
+spec fn Entry.has_room_for(self, call: RatedCall) -> Bool {
+  (@totals?.total_ticks else 0) - (@call?.charge_ticks else 0) + call.charge_ticks < 1 << 63
+}
+
 // Adds the entry's call or replaces it, and moves the totals by the difference.
 fn Entry.put(edit self, call: RatedCall, rounding: Rounding) {
   claim every others: Map<Text, RatedCall> {
@@ -96,6 +101,8 @@ fn Entry.put(edit self, call: RatedCall, rounding: Rounding) {
   }
 
   claim if succeeds { @call == some(call) and @totals?.rounding == some(rounding) }
+  claim fails == not (old self).has_room_for(call)
+  claim if fails { identical(self, old self) }
 
   other_ticks = (@totals?.total_ticks else 0) - (@call?.charge_ticks else 0)
   other_seconds = (@totals?.billed_seconds else 0) - (@call?.billed_seconds else 0)
@@ -121,8 +128,17 @@ pub fn Entry.post(edit self, tariff: Tariff, record: Record) {
   }
 
   claim if (old @call) is not none { succeeds and identical(self, old self) }
-  claim if (old @call) is none and succeeds {
-    @call == some(tariff.rate(record.started_at, record.duration_seconds))
+
+  // A new call is only refused if the total can't hold it, and then nothing changes.
+  spec expected = tariff.rate(record.started_at, record.duration_seconds)
+  claim if (old @call) is none { succeeds == (old self).has_room_for(expected) }
+  claim if fails { identical(self, old self) }
+  claim if (old @call) is none and succeeds { @call == some(expected) }
+
+  // A statement keeps its rounding rule, and a new one takes the plan's.
+  claim if (old @totals) is some(was) { @totals?.rounding == some(was.rounding) }
+  claim if (old @totals) is none and (old @call) is none {
+    succeeds and @totals?.rounding == some(tariff.terms.rounding)
   }
 
   if @call is not none { return }
@@ -141,6 +157,10 @@ pub fn Entry.rerate(edit self, tariff: Tariff) {
     (old @call) is some(was)
       and @call == some(tariff.rate(was.started_at, was.duration_seconds))
       and @totals?.rounding == some(tariff.terms.rounding)
+  }
+
+  claim if (old @call) is some(was) {
+    succeeds == (old self).has_room_for(tariff.rate(was.started_at, was.duration_seconds))
   }
 
   earlier = @call else panic("a rated call is never deleted")

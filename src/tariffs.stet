@@ -43,15 +43,52 @@ fn Tariffs.zone_of(self, account: Account) -> read Zone {
 
 // Returns none if the record's account is unknown.
 pub fn Tariffs.period_of(self, record: Record) -> YearMonth? {
+  claim (result is none) == not @accounts.has(record.account_id)
+  claim if result is some(period) {
+    @accounts.get(record.account_id) is some(account)
+      and @zones.get(account.time_zone) is some(local)
+      and period == local_time.period_of(local, record.started_at)
+  }
+
   account = try @accounts.get(record.account_id)
   local_time.period_of(@zone_of(account), record.started_at)
 }
 
 pub fn Tariffs.tariff(self, account_id: Str, period: YearMonth) -> Tariff {
+  claim @accounts.get(account_id) is some(account)
+    and @zones.get(account.time_zone) is some(local)
+    and identical(result.local, local)
+    and is_in_force(result.terms, account, @changes.get(account_id) else [], period)
+
   account = @accounts.get(account_id) else panic("a statement's account was loaded")
   change = latest_change(@changes.get(account_id) else [], period)
   Tariff { terms: change?.terms.value else account.terms.value, local: @zone_of(account) }
 }
+
+// The plan is that of the last change to have begun by this period, whatever order they're listed
+// in, or the account's first plan if none has.
+spec fn is_in_force(
+  terms: Terms,
+  account: Account,
+  changes: [PlanChange],
+  period: YearMonth,
+) -> Bool {
+  if every change in changes { month_number(period) < month_number(change.first_period) } {
+    return terms == account.terms.value
+  }
+
+  any change in changes {
+    terms == change.terms.value
+      and month_number(change.first_period) <= month_number(period)
+      and every other in changes {
+        not (month_number(change.first_period)
+          < month_number(other.first_period)
+          <= month_number(period))
+      }
+  }
+}
+
+spec fn month_number(period: YearMonth) -> Int { 12 * period.year + period.month }
 
 fn latest_change(changes: [PlanChange], period: YearMonth) -> PlanChange? {
   changes.filter(change => change.first_period <= period).max_by(change => change.first_period)
