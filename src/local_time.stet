@@ -16,12 +16,31 @@ pub fn period_of(local: Zone, start: CallStart) -> YearMonth {
   local.to_local(start).date.year_month()
 }
 
+// The second of the day that the zone's clocks show at the Unix time `at`.
+pub spec fn clock_at(local: Zone, at: Int) -> Int {
+  claim 0 <= result < 86_400
+
+  if not (0 <= at < start_of_9000 + 604_800) { return 0 }
+  (at + local.offset_at(Moment.from_seconds(at)).seconds).floor_mod(86_400)
+}
+
 // A fraction of a second in `start` is dropped.
 pub fn timeline(local: Zone, start: CallStart, seconds: CallSeconds) -> Timeline {
   claim result.seconds == seconds and result.stretches.sum(stretch => stretch.seconds) == seconds
 
+  // Each of the call's seconds is where the clock was then, and so is the start of a call of none.
+  claim every n in 0..max(seconds, 1) {
+    windows.second_at(result.stretches, n) == clock_at(local, start.seconds() + n)
+  }
+
   var stretches = List<Stretch>(), done = 0
   loop {
+    invariant 0 <= done <= seconds and (done < seconds or stretches.is_empty())
+    invariant stretches.sum(stretch => stretch.seconds) == done
+    invariant every n in 0..done {
+      windows.second_at(stretches, n) == clock_at(local, start.seconds() + n)
+    }
+
     stretch = steady_stretch(local, start.seconds() + done, seconds - done)
     stretches.push(stretch)
     done += stretch.seconds
@@ -32,11 +51,18 @@ pub fn timeline(local: Zone, start: CallStart, seconds: CallSeconds) -> Timeline
 // Returns as much of the `left` seconds from the Unix time `at` as comes before the next midnight
 // or clock change.
 fn steady_stretch(local: Zone, at: Int, left: CallSeconds) -> Stretch {
-  claim result.seconds <= left
+  proved require 0 <= at and at + max(left, 1) <= start_of_9000 + 604_800
+  claim min(left, 1) <= result.seconds <= left
+  claim every later in at..at + max(result.seconds, 1) {
+    clock_at(local, later) == result.from + later - at
+  }
 
   moment = Moment.from_seconds(at)
   from = (at + local.offset_at(moment).seconds).floor_mod(seconds_per_day)
   var seconds = min(left, seconds_per_day - from)
-  if local.next_change(moment) is some(change) { seconds = min(seconds, change.seconds() - at) }
+  if local.next_change(moment) is some(change) {
+    seconds = min(seconds, (change - moment).micros().ceil_div(1_000_000))
+  }
+
   Stretch { from, seconds }
 }

@@ -21,7 +21,8 @@ pub Terms is Json { is_saved = true }
 
 // Where a call's seconds fell on the clock. A call of no seconds has one empty stretch.
 pub data Timeline { seconds: CallSeconds, stretches: List<Stretch> }
-  where not stretches.is_empty() and stretches.sum(stretch => stretch.seconds) == seconds
+  where not stretches.is_empty() and stretches.sum(stretch => stretch.seconds) == seconds,
+    seconds == 0 or stretches[stretches.size - 1].seconds > 0
 
 pub data Rating { billed_seconds: Int, pieces: List<Piece>, charge: Ticks }
 
@@ -35,6 +36,9 @@ fn billed_seconds(duration: CallSeconds, minimum: Minimum, increment: Increment)
 
 // The band of the call's last second, or of its start if it has no seconds.
 fn closing_band(peaks: [Window], call: Timeline) -> Band {
+  spec final_second = windows.second_at(call.stretches, max(call.seconds - 1, 0))
+  claim 0 <= final_second < 86_400 and result == windows.band_at(peaks, final_second)
+
   last = call.stretches[call.stretches.size - 1]
   windows.band_at(peaks, last.from + max(last.seconds - 1, 0))
 }

@@ -19,10 +19,22 @@ pub Window is Json
 // Part of a call during which the clock ran steadily, within one day.
 pub data Stretch { from: SecondOfDay, seconds: Int } where 0 <= seconds <= seconds_per_day - from
 
+// What the clock showed in a call's second `n`, counting from 0.
+pub spec fn second_at(call: [Stretch], n: Int) -> Int {
+  last = call.last() else return 0
+  earlier = call[..call.size - 1]
+  elapsed = earlier.sum(stretch => stretch.seconds)
+  if n < elapsed { second_at(earlier, n) } else { last.from + n - elapsed }
+}
+
 pub data Piece { band: Band, seconds: Size }
 pub Piece is Json
 
-fn second_of(edge: Edge) -> SecondOfDay { edge.hour * 3600 + edge.minute * 60 + edge.second }
+fn second_of(edge: Edge) -> SecondOfDay {
+  claim (result / 3600, result / 60 % 60, result % 60) == (edge.hour, edge.minute, edge.second)
+
+  edge.hour * 3600 + edge.minute * 60 + edge.second
+}
 
 fn Window.has(self, second: SecondOfDay) -> Bool {
   // Going forward from the window's start, the clock reaches `second` before the window's end.
@@ -37,6 +49,8 @@ fn Window.has(self, second: SecondOfDay) -> Bool {
 spec fn seconds_ahead(from: Int, to: Int) -> Int { (to - from).floor_mod(86_400) }
 
 pub fn band_at(peaks: [Window], second: SecondOfDay) -> Band {
+  claim (result == :peak) == any window in peaks { window.has(second) }
+
   if peaks.any(window => window.has(second)) { :peak } else { :off_peak }
 }
 
