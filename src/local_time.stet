@@ -3,7 +3,7 @@ import time { YearMonth }
 import tzdata
 import zone { Zone }
 import ./rating { CallSeconds, Timeline }
-import ./windows { Stretch, seconds_per_day }
+import ./windows { Band, Stretch, Window, seconds_per_day }
 
 // This keeps a whole call well inside the years that zones and dates cover.
 const start_of_9000 = 221_845_392_000
@@ -13,6 +13,9 @@ pub type CallStart = Moment where 0 <= it.seconds() < start_of_9000, "must be in
 pub fn zone_named(name: Str) -> Zone { tzdata.load(name) else panic("an account's zone is known") }
 
 pub fn period_of(local: Zone, start: CallStart) -> YearMonth {
+  spec day = time.date(start + 1s * local.offset_at(start).seconds)
+  claim result.year == day.year and result.month == day.month
+
   local.to_local(start).date.year_month()
 }
 
@@ -24,8 +27,25 @@ pub spec fn clock_at(local: Zone, at: Int) -> Int {
   (at + local.offset_at(Moment.from_seconds(at)).seconds).floor_mod(86_400)
 }
 
+// Counts the seconds from the Unix time `start` at which the clock is in `band`, one at a time.
+pub spec fn seconds_on_clock(
+  peaks: [Window],
+  local: Zone,
+  start: Int,
+  seconds: Int,
+  band: Band,
+) -> Int {
+  decreases seconds
+
+  if seconds <= 0 { return 0 }
+  seconds_on_clock(peaks, local, start, seconds - 1, band)
+    + Int(windows.band_at(peaks, clock_at(local, start + seconds - 1)) == band)
+}
+
 // A fraction of a second in `start` is dropped.
 pub fn timeline(local: Zone, start: CallStart, seconds: CallSeconds) -> Timeline {
+  claim terminates
+  claim never panics
   claim result.seconds == seconds and result.stretches.sum(stretch => stretch.seconds) == seconds
 
   // Each of the call's seconds is where the clock was then, and so is the start of a call of none.
@@ -35,6 +55,8 @@ pub fn timeline(local: Zone, start: CallStart, seconds: CallSeconds) -> Timeline
 
   var stretches = List<Stretch>(), done = 0
   loop {
+    decreases seconds - done
+    invariant stretches.size <= done
     invariant 0 <= done <= seconds and (done < seconds or stretches.is_empty())
     invariant stretches.sum(stretch => stretch.seconds) == done
     invariant every n in 0..done {
@@ -65,4 +87,50 @@ fn steady_stretch(local: Zone, at: Int, left: CallSeconds) -> Stretch {
   }
 
   Stretch { from, seconds }
+}
+
+// ## Lemmas
+// Counting a call's seconds stretch by stretch comes to the same as counting them on the clock.
+pub proof fn stretches_count_as_clock(
+  peaks: [Window],
+  local: Zone,
+  start: Int,
+  call: [Stretch],
+  band: Band,
+) {
+  spec seconds = call.sum(stretch => stretch.seconds)
+
+  require every n in 0..seconds { windows.second_at(call, n) == clock_at(local, start + n) }
+
+  claim windows.seconds_spent(peaks, call, band)
+    == seconds_on_clock(peaks, local, start, seconds, band)
+
+  last = call.last() else return
+  earlier = call[..call.size - 1]
+  elapsed = earlier.sum(stretch => stretch.seconds)
+  prove every n in 0..elapsed { windows.second_at(earlier, n) == windows.second_at(call, n) }
+  stretches_count_as_clock(peaks, local, start, earlier, band)
+  prove every n in elapsed..seconds { windows.second_at(call, n) == last.from + n - elapsed }
+  stretch_counts_as_clock(peaks, local, start, elapsed, last.from, last.seconds, band)
+}
+
+proof fn stretch_counts_as_clock(
+  peaks: [Window],
+  local: Zone,
+  start: Int,
+  elapsed: Int,
+  from: Int,
+  seconds: Int,
+  band: Band,
+) {
+  require elapsed >= 0 and from >= 0 and 0 <= seconds <= 86_400 - from
+  require every n in elapsed..elapsed + seconds { clock_at(local, start + n) == from + n - elapsed }
+  decreases seconds
+  claim seconds_on_clock(peaks, local, start, elapsed + seconds, band)
+    == seconds_on_clock(peaks, local, start, elapsed, band)
+      + windows.count_seconds(peaks, from, from + seconds, band)
+
+  if seconds > 0 {
+    stretch_counts_as_clock(peaks, local, start, elapsed, from, seconds - 1, band)
+  }
 }

@@ -44,12 +44,16 @@ fn closing_band(peaks: [Window], call: Timeline) -> Band {
 }
 
 fn total_seconds(pieces: [Piece], band: Band) -> Int {
+  proved require pieces.sum(piece => piece.seconds) <= 1 << 32
+  claim never panics
   claim result == seconds_in(pieces, band)
+  claim 0 <= result <= pieces.sum(piece => piece.seconds)
 
   pieces.sum(piece => if piece.band == band { piece.seconds } else { 0 })
 }
 
 pub fn rate(terms: Terms, call: Timeline) -> Rating {
+  claim never panics
   claim result.billed_seconds
     == billed_seconds(call.seconds, terms.minimum_seconds, terms.increment_seconds)
   claim result.pieces.sum(piece => piece.seconds) == result.billed_seconds

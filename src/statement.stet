@@ -10,7 +10,7 @@ import ./ids { Id }
 import ./local_time { CallStart }
 import ./money { Cents, PricePerMinute, Rounding, Ticks }
 import ./rating { CallSeconds, Terms }
-import ./windows { Piece }
+import ./windows { Band, Piece }
 
 pub data StatementKey { period: YearMonth, account_id: Id }
 pub StatementKey is Json { is_saved = true }
@@ -53,6 +53,8 @@ pub Totals is Row
 pub fn Totals.is_consistent(self) -> Bool { @amount_due == money.to_cents(@total_ticks, @rounding) }
 
 fn Tariff.rate(self, started_at: CallStart, duration_seconds: CallSeconds) -> RatedCall {
+  claim terminates
+  claim never panics
   claim result.started_at == started_at and result.duration_seconds == duration_seconds
   spec expected = rating.rate(@terms, local_time.timeline(@local, started_at, duration_seconds))
   claim result.billed_seconds == expected.billed_seconds and result.pieces.value == expected.pieces
@@ -63,7 +65,28 @@ fn Tariff.rate(self, started_at: CallStart, duration_seconds: CallSeconds) -> Ra
     == result.peak_price.units * windows.seconds_in(result.pieces.value, :peak)
       + result.off_peak_price.units * windows.seconds_in(result.pieces.value, :off_peak)
 
-  rated = rating.rate(@terms, local_time.timeline(@local, started_at, duration_seconds))
+  // Each second is billed in the band that the account's clock was in, and those that rounding adds
+  // in the band of the last.
+  spec start = started_at.seconds()
+  spec last_second = local_time.clock_at(@local, start + max(duration_seconds - 1, 0))
+  claim every band: Band {
+    windows.seconds_in(result.pieces.value, band)
+      == local_time.seconds_on_clock(@terms.peak_windows, @local, start, duration_seconds, band)
+        + if band == windows.band_at(@terms.peak_windows, last_second) {
+          result.billed_seconds - duration_seconds
+        } else {
+          0
+        }
+  }
+
+  call = local_time.timeline(@local, started_at, duration_seconds)
+  proof local_time.stretches_count_as_clock(
+    @terms.peak_windows, @local, start, call.stretches, :peak,
+  )
+  proof local_time.stretches_count_as_clock(
+    @terms.peak_windows, @local, start, call.stretches, :off_peak,
+  )
+  rated = rating.rate(@terms, call)
   RatedCall {
     started_at,
     duration_seconds,

@@ -99,8 +99,16 @@ proof fn count_run(peaks: [Window], from: Int, at: SecondOfDay, next: Int) {
   if at < next { count_run(peaks, from, at, next - 1) }
 }
 
+// How many more seconds these pieces can safely take. It's far more than any call is billed.
+spec fn room_for(pieces: [Piece]) -> Int {
+  (1 << 32) - max(pieces.size, pieces.sum(piece => piece.seconds))
+}
+
 // Adds seconds to the end of a call. They only start a new piece if the band has changed.
 pub fn extend(edit pieces: List<Piece>, band: Band, seconds: Size) {
+  proved require 0 < seconds <= room_for(pieces)
+  claim never panics
+  claim pieces.size <= (old pieces).size + 1
   claim pieces.sum(piece => piece.seconds) == (old pieces).sum(piece => piece.seconds) + seconds
   claim every other: Band {
     seconds_in(pieces, other)
@@ -115,6 +123,9 @@ pub fn extend(edit pieces: List<Piece>, band: Band, seconds: Size) {
 }
 
 pub fn split(peaks: [Window], call: [Stretch]) -> List<Piece> {
+  proved require call.sum(stretch => stretch.seconds) <= 1 << 32
+  claim never panics
+  claim result.size <= call.sum(stretch => stretch.seconds)
   claim result.sum(piece => piece.seconds) == call.sum(stretch => stretch.seconds)
   claim every band: Band { seconds_in(result, band) == seconds_spent(peaks, call, band) }
 
@@ -125,6 +136,9 @@ pub fn split(peaks: [Window], call: [Stretch]) -> List<Piece> {
 }
 
 fn extend_by_stretch(edit pieces: List<Piece>, peaks: [Window], stretch: Stretch) {
+  proved require stretch.seconds <= room_for(pieces)
+  claim never panics
+  claim pieces.size <= (old pieces).size + stretch.seconds
   claim pieces.sum(piece => piece.seconds)
     == (old pieces).sum(piece => piece.seconds) + stretch.seconds
   claim every band: Band {
