@@ -1,0 +1,215 @@
+// Runs generated actions on the real server and on a plain list of calls, and compares them after
+// each. The model is written from SPEC.md and NOTES.md. Its plans bill whole minutes at one price,
+// since rating itself is proved.
+import keys
+import server/scenarios { TestClient, kill, start }
+import ./scene {
+  add_user, await_rerating, post_account, post_calls, post_plan, record, test_keys, totals,
+  with_server,
+}
+
+with scenarios, Keys, keys.KeyChecks = test_keys()
+
+// There are few of each thing, so that actions often meet.
+type CallName = a | b | c | d | e | f
+type Customer = acme | berlin | nobody
+type PlanName = first | second
+type Minutes = Int where 1 <= it <= 2
+
+table Month | period: Str {
+  january   | "2027-01"
+  february  | "2027-02"
+}
+
+table Start      | moment: Str            | in_utc: Month | in_berlin: Month {
+  mid_january    | "2027-01-10T12:00:00Z" | :january      | :january
+  end_of_january | "2027-01-31T23:30:00Z" | :january      | :february
+  mid_february   | "2027-02-10T12:00:00Z" | :february     | :february
+}
+
+// Prices are in mills, which are tenths of a cent.
+table Offer | mills: Int | price: Str | rounding: Str {
+  cheap     | 13         | "0.013"    | "up"
+  fair      | 27         | "0.027"    | "down"
+  dear      | 501        | "0.501"    | "up"
+}
+
+fn Offer.terms(self) -> Text {
+  """
+    \{"peak_price":0, "off_peak_price":{@price}, "peak_windows":[], "minimum_seconds":0,
+    "increment_seconds":60, "rounding":"{@rounding}"}
+    """
+}
+
+data Call { name: CallName, customer: Customer, start: Start, minutes: Minutes }
+
+fn Call.month(self) -> Month {
+  if @customer == :berlin { @start.in_berlin } else { @start.in_utc }
+}
+
+data Charge { call: Call, mills: Int }
+
+data Model {
+  offers: [Offer; 2] = [:cheap, :fair],  // by plan
+  moves: Map<(Customer, Month), PlanName> = Map(),
+  charges: List<Charge> = [],
+  roundings: Map<(Customer, Month), Text> = Map(),
+  closed: Set<Month> = Set(),
+}
+
+fn Model.offer_for(self, call: Call) -> Offer {
+  plan = @moves.get((call.customer, call.month()))
+    else @moves.get((call.customer, Month.january))
+    else PlanName.first
+  @offers[Int(plan)]
+}
+
+fn Model.post(edit self, call: Call) -> Text {
+  if @charges.first_where(charge => charge.call.name == call.name) is some(earlier) {
+    return if earlier.call == call { "duplicate" } else { "conflict" }
+  }
+
+  if call.customer == :nobody { return "unknown_account" }
+  if @closed.has(call.month()) { return "period_closed" }
+  offer = @offer_for(call)
+  @charges.push(Charge { call, mills: offer.mills * call.minutes })
+  _ = @roundings.get_or_insert((call.customer, call.month()), offer.rounding)
+  "rated"
+}
+
+fn Model.rerate(edit self, month: Month) {
+  for at in 0..@charges.size {
+    call = @charges[at].call
+    if call.month() != month { continue }
+    offer = @offer_for(call)
+    @charges[at].mills = offer.mills * call.minutes
+    @roundings[(call.customer, month)] = offer.rounding
+  }
+}
+
+// A month's rows in finance's sheet.
+fn Model.rows(self, month: Month) -> List<List<Text>> {
+  Customer.all.filter_map(customer => {
+    rounding = try @roundings.get((customer, month))
+    own = @charges.filter(
+      charge => charge.call.customer == customer and charge.call.month() == month
+    )
+    mills = own.sum(charge => charge.mills)
+    cents = if rounding == "up" { (mills + 9) / 10 } else { mills / 10 }
+    row: List<Text> = [
+      customer.name,
+      "{customer.name} Ltd",
+      "{own.size}",
+      "{own.sum(charge => 60 * charge.call.minutes)}",
+      "{mills / 1000}.{(mills % 1000).zero_pad(3)}000",
+      rounding,
+      "{cents / 100}.{(cents % 100).zero_pad(2)}",
+    ]
+    row
+  })
+}
+
+type Action =
+  | post([Call; 3])
+  | correct(PlanName, Offer)
+  | move(Customer, Month, PlanName)
+  | rerate(Month)
+  | close(Month)
+  | reopen(Month)
+  | crash
+
+fn post_to_both(ann: TestClient, edit model: Model, calls: [Call]) {
+  receipt = post_calls(
+    ann,
+    calls.map(
+      call => record(call.name.name, call.customer.name, call.start.moment, 60 * call.minutes)
+    ),
+  )
+  var rated = 0, duplicates = 0, refused = List<Text>()
+  for index, call in calls {
+    match model.post(call) {
+      "rated" => rated += 1
+      "duplicate" => duplicates += 1
+      reason =>
+        refused.push("\{\"index\":{index},\"id\":\"{call.name.name}\",\"reason\":\"{reason}\"}")
+    }
+  }
+
+  expect receipt.int_at("rated") == rated and receipt.int_at("duplicates") == duplicates
+  expect receipt.json_at("refused") == "[{refused.join(",")}]"
+}
+
+fn act_on_both(ann: TestClient, edit model: Model, action: Action) {
+  match action {
+    :post(calls) => post_to_both(ann, edit model, calls)
+    :correct(plan, offer) => {
+      expect ann.put("/plans/{plan.name}/terms", offer.terms()).status() == 200
+      model.offers[Int(plan)] = offer
+    }
+    :move(customer, month, plan) => {
+      reply = ann.put(
+        "/accounts/{customer.name}/plan-changes/{month.period}",
+        "\{\"plan_id\":\"{plan.name}\"}",
+      )
+      expect reply.status() == if customer == :nobody { 404 } else { 200 }
+      model.moves[(customer, month)] = plan
+    }
+    :rerate(month) => {
+      reply = ann.post("/periods/{month.period}/rerate", "")
+      expect reply.status() == if model.closed.has(month) { 409 } else { 202 }
+      if model.closed.has(month) { return }
+      await_rerating(ann, month.period)
+      model.rerate(month)
+    }
+    :close(month) => {
+      expect ann.post("/periods/{month.period}/close", "").status() == 200
+      model.closed.add(month)
+    }
+    :reopen(month) => {
+      expect ann.post("/periods/{month.period}/reopen", "").status() == 200
+      _ = model.closed.swap_remove(month)
+    }
+    :crash => {
+      kill()
+      start([])
+    }
+  }
+}
+
+fn compare(ann: TestClient, model: Model) {
+  var expected = List<Text>()
+  for month in Month.all {
+    rows = model.rows(month)
+    for row in rows { expected.push("{month.period} {row[0]} {row[2]} {row[6]}") }
+    sheet = ann.get("/periods/{month.period}/sheet.csv")
+    expect sheet.status() == if model.closed.has(month) { 200 } else { 409 }
+    if model.closed.has(month) {
+      expect sheet.body.lines()[1..].join(";") == rows.map(row => row.join(",")).join(";")
+    }
+  }
+
+  expect totals() == expected
+}
+
+test "the server agrees with a plain list of calls" (opening: [Call; 3], actions: [Action; 14]) {
+  set_time_limit(5m)
+  with_server(() => {
+    ann = add_user("ann", "staff")
+    var model = Model {}
+    for plan in PlanName.all {
+      _ = post_plan(ann, plan.name, model.offers[Int(plan)].terms())
+    }
+
+    _ = post_account(ann, "acme", "first")
+    _ = post_account(ann, "berlin", "first", "Europe/Berlin")
+
+    post_to_both(ann, edit model, opening)
+    for action in actions {
+      act_on_both(ann, edit model, action)
+      compare(ann, model)
+    }
+
+    for month in Month.all { act_on_both(ann, edit model, :close(month)) }
+    compare(ann, model)
+  })
+}
