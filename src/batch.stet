@@ -64,6 +64,21 @@ pub fn sort(
       rated.get(id) == rated_with(id, already_rated, reported_as_rated(records[..at], outcomes))
     }
 
+    // Stating this for the records so far keeps the search for the last claim short.
+    invariant every done in 0..at {
+      is_deserved(
+        outcomes[done],
+        records[done],
+        rated_with(
+          records[done].id,
+          already_rated,
+          reported_as_rated(records[..done], outcomes[..done]),
+        ),
+        known.period_of(records[done]),
+        closed,
+      )
+    }
+
     match place(record, rated, known, closed) {
       :skip(outcome) => outcomes.push(outcome)
       :add_to(key) => {
@@ -120,6 +135,9 @@ fn place(
   claim if result is :add_to(key) {
     key.account_id == record.account_id and not closed.has(key.period)
   }
+
+  spec outcome = if result is :skip(reason) { reason } else { Outcome.rated }
+  claim is_deserved(outcome, record, rated.get(record.id), known.period_of(record), closed)
 
   if rated.get(record.id) is some(earlier) {
     return :skip(if earlier == record { :duplicate } else { :conflict })

@@ -56,8 +56,6 @@ pub fn timeline(local: Zone, start: CallStart, seconds: CallSeconds) -> Timeline
   var stretches = List<Stretch>(), done = 0
   loop {
     decreases seconds - done
-    invariant stretches.size <= done
-    invariant 0 <= done <= seconds and (done < seconds or stretches.is_empty())
     invariant stretches.sum(stretch => stretch.seconds) == done
     invariant every n in 0..done {
       windows.second_at(stretches, n) == clock_at(local, start.seconds() + n)
@@ -108,9 +106,7 @@ pub proof fn stretches_count_as_clock(
   last = call.last() else return
   earlier = call[..call.size - 1]
   elapsed = earlier.sum(stretch => stretch.seconds)
-  prove every n in 0..elapsed { windows.second_at(earlier, n) == windows.second_at(call, n) }
   stretches_count_as_clock(peaks, local, start, earlier, band)
-  prove every n in elapsed..seconds { windows.second_at(call, n) == last.from + n - elapsed }
   stretch_counts_as_clock(peaks, local, start, elapsed, last.from, last.seconds, band)
 }
 
