@@ -26,6 +26,7 @@
 4. Nobody is charged twice: posting a record whose id is already rated leaves every total unchanged.
 5. Money is rounded once, when a period's total becomes the amount due, and by less than a cent.
 6. Re-rating prices every call of the period by its plan as it now stands, and loses or adds none.
+   If the plan changes partway, it still ends with every call at the newest terms.
 7. Nothing in a period changes while it's closed, and it never closes half re-rated.
 
 ## Other rules

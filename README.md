@@ -36,7 +36,7 @@ only the admin may use `/users`. A list takes `limit` and `after`, and returns `
 |-|-|
 | `PUT`, `DELETE /users/:name`, `GET /users` | Gives a user a `role` and a new token, removes one, or lists them |
 | `POST`, `GET /plans`, `GET /plans/:id` | Adds or shows plans. Prices are per minute. `rounding` is `half_up`, `half_even`, `up` or `down` |
-| `PUT /plans/:id/terms` | Corrects a plan. The body is the whole of its `terms` |
+| `PUT /plans/:id/terms` | Corrects a plan. The body is the whole of its `terms`. A re-rating that's under way follows it |
 | `POST`, `GET /accounts`, `GET /accounts/:id` | Adds or shows accounts. `time_zone` is UTC unless it's given |
 | `PUT /accounts/:id/plan-changes/:period` | Moves an account to the body's `plan_id` from that period on |
 | `GET /accounts/:id/plan-changes` | Lists those moves |
@@ -56,27 +56,58 @@ seldom a finite decimal. `charge_ticks` add up to `total_ticks`. `charge` and `t
 six places, for reading, so their last digits may not add up. `amount_due` is what to invoice.
 
 ## What's proved, and what's tested
-Proved, for every input on which the code returns:
-- Billed seconds are the duration rounded up to the increment, or the minimum if that's more.
-- A call's pieces add up to its billed seconds. Given where its seconds fell on the clock, it's
-  charged the peak price for those in a window, even across midnight, and the off-peak price for the
-  rest. The seconds that rounding adds are all at one of those prices. That it's the price of the
-  call's last second is only tested, as is finding the local time.
-- No call costs more than it would all at the dearer price, or less than all at the cheaper.
-- Adding or re-rating a call keeps its statement's total equal to the sum of its calls' charges.
-- The amount due is that total rounded by the statement's rule, and is less than a cent from it.
-- A call that's re-rated costs what a new one would under the same terms.
-- A record is turned away if its id was found among the rated ones, and is never put in a period
-  that was found to be closed. Looking those up is only tested.
+The numbers are those of the rules in NOTES.md. A proof can't see what a SQL statement does, so each
+stops at the values that are read from Postgres or sent to it.
 
-Checked at run time: before each commit, Postgres compares every changed total with the sum of its
-stored calls, whichever program wrote them. A unique key keeps an id from being stored twice.
+**Proved of every call,** whose rating always ends and never panics:
+- Billed seconds are the duration rounded up to the increment, or the minimum if that's more (1).
+- Its pieces add up to its billed seconds. Each second costs the peak price if the account's clock
+  was then in a window, through midnights and clock changes, and otherwise the off-peak price. The
+  seconds that rounding adds cost what its last second did (2).
+- It costs no more than it would all at the dearer price, and no less than all at the cheaper.
+- Its period is the month of its start on the account's calendar. Its plan is that of the account's
+  last change to have begun by that period, or its first plan if none has.
 
-Only tested: time zones and clock changes (against a model that looks at every second), the order
-of pieces, choosing a call's period and plan, that a batch drops no record and a re-rating misses no
-call, closing, roles, the replies and the sheet, requests that race, and crashes and lost replies.
+The time zones' offsets are taken on trust. The order of a call's pieces is only tested, against a
+model that looks at every second. So is loading an account's zone, plan and changes of plan.
+
+**Proved of a statement,** unless the code panics:
+- Adding or re-rating a call keeps its count of calls, its billed seconds and its total equal to the
+  sums over its calls (3). Either is only refused if the total would be too large.
+- The amount due is that total rounded by the statement's rule, and is less than a cent from it (5).
+  The rule is the plan's at the first call. Later calls keep it, and re-rating takes the plan's anew.
+- A call that's re-rated costs what a new one would under the same terms (6).
+
+**Proved of a batch,** given the accounts, rated ids and closed periods that were looked up:
+- Each record gets one outcome, and is only turned away for the reason that's given.
+- No id is rated twice, whether it was rated before or is repeated in the batch (4).
+- A call goes to its own account and period, and never to a closed one (7).
+- The records that are passed on to be saved are just those reported as rated. The receipt counts
+  those and the duplicates, and names every other.
+
+The lookups, and saving the rows, are only tested.
+
+**Proved of the server:**
+- Apart from the library's own, only the functions that src/main lists write to the database.
+- Posting, re-rating, closing, reopening, correcting a plan and changing an account's plan each ask
+  for the ledger's lock before they read the ledger. A period is only closed once a query has found
+  no re-rating of it under way (7). That the lock and that query work is only tested.
+- Every route but /healthz needs a token, and every route that writes, outside /users, needs staff.
+  Finding a token's role, and keeping /users to the admin, are only tested.
+
+**Checked at run time,** by Postgres before each commit, whichever route or program wrote the rows:
+- A statement's calls, billed seconds and total are the sums over its stored calls (3), and its
+  amount due is its total rounded by its rule (5).
+- An id is stored once. A call is never deleted, and its id, account, period, start and duration
+  never change (4, 6).
+- No statement or call of a closed period is added, changed or deleted (7).
+
+**Only tested:** that a re-rating misses no call, and ends at the newest terms if a plan changes
+while it's under way (6, 7); the replies and the sheet; requests that race; and crashes and lost
+replies. src/ledger.tests compares the server with a plain list of calls, on generated actions.
 test/full_month.py bills a month on two real servers, and checks the sheet in exact fractions.
 
 ## The code
-The rules are plain functions in src/money, windows, rating, local_time and statement. src/ledger
-saves their results, and src/database has the tables. Most of the other modules are routes.
+The rules are plain functions in src/money, windows, rating, local_time, statement and batch.
+src/tariffs finds an account's plan, src/ledger saves the results, and src/database has the tables
+and what Postgres checks of them. Most of the other modules are routes.
