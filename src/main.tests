@@ -1,0 +1,59 @@
+// What callers see while a large statement is re-rated, and so holds the ledger's lock.
+import keys
+import tasks
+import server/db
+import server/scenarios { TestClient, wait }
+import server/test_db
+import ./scene { add_user, admin, post_calls, record, set_up, test_keys, totals, with_server }
+
+with scenarios, Keys, keys.KeyChecks = test_keys()
+
+const noon: Str = "2027-01-10T12:00:00Z"
+
+// Starts a re-rating, and keeps its first statement in hand for this long. `meanwhile` may outlast
+// that.
+fn stall_rerating(ann: TestClient, span: Duration, meanwhile: concurrent fn()) {
+  _ = post_calls(ann, [record("first", "berlin", noon, 60)])
+  with db.Pool = db.new_pool(), db.Db = test_db.of_scene() {
+    _ = db.execute("""
+      alter table statement add constraint gate check (pg_advisory_xact_lock_shared(1) is not null)
+      """)
+    _ = tasks.all(
+      () => db.snapshot(tx => {
+        _ = tx.one<Text>("select set_config('idle_in_transaction_session_timeout', '0', true)")
+        _ = tx.one<Text>("select pg_advisory_xact_lock(1)::text")
+        _ = Timer.sleep(span)
+      }),
+      () => {
+        wait(1s)
+        expect ann.post("/periods/2027-01/rerate", "").status() == 202
+        wait(1s)
+        meanwhile()
+      },
+    )
+  }
+}
+
+// This is more than a server has connections to its database.
+const crowd = 20
+
+test "batches that wait for the ledger don't hold up finance or the admin" {
+  with_server(() => {
+    (ann, fay) = (set_up(), add_user("fay", "finance"))
+    _ = ann.post("/periods/2026-12/close", "")
+    stall_rerating(ann, 90s, () => {
+      _ = tasks.all(
+        () => tasks.map_index(crowd, n => {
+          expect post_calls(ann, [record("call-{n}", "acme", noon, 60)]).int_at("rated") == 1
+        }),
+        () => {
+          wait(5s)
+          expect fay.get("/periods/2026-12/sheet.csv").status() == 200
+          expect admin().delete("/users/fay").status() == 204
+        },
+      )
+    })
+
+    expect totals() == ["2027-01 acme 20 1.20", "2027-01 berlin 1 0.06"]
+  })
+}
