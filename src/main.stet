@@ -8,6 +8,7 @@ import system
 import server/config
 import server/db { Db, Tx }
 import server/http
+import server/slots
 import ./access { Role }
 import ./database
 import ./ledger
@@ -35,6 +36,10 @@ claim never uses Db.write except [
   users.issue_token,
   users.remove_user,
 ]
+
+// A write lines up for the ledger before its transaction begins, since a transaction can't wait for
+// a slot. So however many are waiting, they leave the database's connections to other callers.
+claim before ledger.take_turn(_) inside slots.run_when_free { true }
 
 fn add_routes(edit router: http.Router<Text>) {
   // A stranger can only ask about health, and finance can't change anything. The routes for users
