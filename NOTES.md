@@ -44,9 +44,10 @@
 - A plan has no history, so re-rating an old period uses its terms of today. To change prices from a
   given month on, add a new plan and move the accounts to it.
 - Any month can be closed, even one that hasn't ended, unless it's being re-rated (409).
-- Re-rating goes a statement at a time. Batches, corrections and changes of plan wait up to two
-  minutes for the one in hand. A statement that fails is tried until it succeeds, and its period
-  can't close until then.
+- Re-rating goes a statement at a time. A statement that fails is tried until it succeeds, and its
+  period can't close until then.
+- Batches, corrections, changes of plan and changes to a period wait for the statement in hand. After
+  two minutes they get 503, and can be sent again. Other requests don't wait for them.
 - There's one currency. A price has up to six places and is at most 1,000 a minute. A call lasts at
   most seven days and starts in 1970 to 8999. A minimum or an increment is at most a day, and a plan
   has at most 12 windows. A batch that would take a total past about 153 billion gets 409.

@@ -92,6 +92,8 @@ The lookups, and saving the rows, are only tested.
 - Posting, re-rating, closing, reopening, correcting a plan and changing an account's plan each ask
   for the ledger's lock before they read the ledger. A period is only closed once a query has found
   no re-rating of it under way (7). That the lock and that query work is only tested.
+- Each of those lines up for the lock before it takes a database connection. That other requests
+  are served meanwhile is only tested.
 - Every route but /healthz needs a token, and every route that writes, outside /users, needs staff.
   Finding a token's role, and keeping /users to the admin, are only tested.
 

@@ -19,7 +19,7 @@ pub fn add_routes(edit router: http.Router<Text>) {
 
   // This may have to wait while a large statement is re-rated.
   router.with(http.Options { time_limit: 2m }, group => {
-    group.change("PUT /accounts/:id/plan-changes/:first_period", change_plan)
+    group.write("PUT /accounts/:id/plan-changes/:first_period", change_plan)
   })
 }
 
@@ -63,16 +63,13 @@ data NewPlan is Json { plan_id: Id }
 data PlanChange is Json, Row { first_period: YearMonth, plan_id: Id }
 
 // A change starts with a period, so that earlier ones are still rated and re-rated by the old plan.
-fn change_plan(
-  _: Staff<Text>,
-  edit tx: Tx,
-  id: Id,
-  first_period: YearMonth,
-  new: NewPlan,
-) -> PlanChange {
-  check_account(edit tx, id)
-  check_plan(edit tx, new.plan_id)
-  ledger.change_plan(edit tx, id, first_period, new.plan_id)
+fn change_plan(_: Staff<Text>, id: Id, first_period: YearMonth, new: NewPlan) -> PlanChange {
+  ledger.transaction(tx => {
+    check_account(edit tx, id)
+    check_plan(edit tx, new.plan_id)
+    ledger.change_plan(edit tx, id, first_period, new.plan_id)
+  })
+
   PlanChange { first_period, plan_id: new.plan_id }
 }
 

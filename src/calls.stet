@@ -1,6 +1,5 @@
 // Staff post batches of call detail records.
 import json { Json }
-import server/db { Tx }
 import server/http { Staff }
 import server/verbs { Verbs }
 import ./batch { Outcome }
@@ -10,7 +9,7 @@ import ./statement { Record }
 
 pub fn add_routes(edit router: http.Router<Text>) {
   router.with(http.Options { max_body: 1 << 20, cpu: 20s, time_limit: 2m }, group => {
-    group.change("POST /calls", post_batch)
+    group.write("POST /calls", post_batch)
   })
 }
 
@@ -20,8 +19,8 @@ data Batch is Json { records: Records }
 data Refusal is Json { index: Int, id: Id, reason: Outcome }
 data Receipt is Json { rated: Int, duplicates: Int, refused: List<Refusal> }
 
-fn post_batch(_: Staff<Text>, edit tx: Tx, posted: Batch) -> Receipt {
-  receipt_for(posted.records, ledger.post(edit tx, posted.records))
+fn post_batch(_: Staff<Text>, posted: Batch) -> Receipt {
+  receipt_for(posted.records, ledger.transaction(tx => ledger.post(edit tx, posted.records)))
 }
 
 fn receipt_for(records: [Record], outcomes: [Outcome]) -> Receipt {

@@ -7,7 +7,9 @@ import time { YearMonth }
 import server/db { Db, Tx }
 import server/db_group
 import server/jobs_sql
+import server/marks
 import server/row
+import server/slots
 import server/tables
 import ./batch { Outcome, Posting }
 import ./ids { Id }
@@ -31,6 +33,13 @@ pub fn calls() -> sql.Rows<Calls> { Calls.rows().read_only() }
 // has read is still true when it commits. Batches share accounts, so as serializable transactions
 // they would keep conflicting and starting again. Each writer claims that it reads nothing sooner.
 fn take_turn(edit tx: Tx) { tx.must_change("update ledger_turn set turns = turns + 1") }
+
+// The transaction for any of this module's writes. Re-rating a large statement can hold the lock
+// for minutes, so a server's writes line up here, and only the first of them has a connection.
+pub fn transaction<R>(write: marks.Change<Tx, R>) -> R {
+  slots.run_when_free("ledger", () => 1, 2m, () => db.transaction(write))
+    else fail error.unavailable("the ledger was busy for too long")
+}
 
 // Says where an entry is stored. Its call shares the lock of its statement.
 fn declare(edit entry: Entry, edit groups: db_group.Groups, key: StatementKey, call_id: Id) {

@@ -4,7 +4,9 @@ import tasks
 import server/db
 import server/scenarios { TestClient, wait }
 import server/test_db
-import ./scene { add_user, admin, post_calls, record, set_up, test_keys, totals, with_server }
+import ./scene {
+  add_user, admin, await_rerating, post_calls, record, set_up, test_keys, totals, with_server,
+}
 
 with scenarios, Keys, keys.KeyChecks = test_keys()
 
@@ -39,7 +41,7 @@ const crowd = 20
 
 test "batches that wait for the ledger don't hold up finance or the admin" {
   with_server(() => {
-    (ann, fay) = (set_up(), add_user("fay", "finance"))
+    (ann, fay) = (set_up().with_timeout(5m), add_user("fay", "finance"))
     _ = ann.post("/periods/2026-12/close", "")
     stall_rerating(ann, 90s, () => {
       _ = tasks.all(
@@ -55,5 +57,16 @@ test "batches that wait for the ledger don't hold up finance or the admin" {
     })
 
     expect totals() == ["2027-01 acme 20 1.20", "2027-01 berlin 1 0.06"]
+  })
+}
+
+test "a write that can't get its turn in two minutes saves nothing, and can be sent again" {
+  with_server(() => {
+    (ann, late) = (set_up().with_timeout(5m), record("late", "acme", noon, 60))
+    stall_rerating(ann, 3m, () => { expect post_calls(ann, [late]).status() == 503 })
+
+    await_rerating(ann, "2027-01")
+    expect totals() == ["2027-01 berlin 1 0.06"]
+    expect post_calls(ann, [late]).int_at("rated") == 1
   })
 }

@@ -14,9 +14,9 @@ pub fn add_routes(edit router: http.Router<Text>) {
 
   // These may have to wait while a large statement is re-rated.
   router.with(http.Options { cpu: 5s, time_limit: 2m }, group => {
-    group.change("POST /periods/:period/rerate", rerate)
-    group.change("POST /periods/:period/close", close)
-    group.change("POST /periods/:period/reopen", reopen)
+    group.write("POST /periods/:period/rerate", rerate)
+    group.write("POST /periods/:period/close", close)
+    group.write("POST /periods/:period/reopen", reopen)
   })
 }
 
@@ -59,17 +59,23 @@ fn show_period(_: SignedIn<Text>, edit tx: Tx, period: YearMonth) -> PeriodView 
   view(edit tx, period)
 }
 
-fn rerate(_: Staff<Text>, edit tx: Tx, period: YearMonth) -> Accepted<PeriodView> {
-  ledger.start_rerating(edit tx, period)
-  Accepted(view(edit tx, period))
+fn rerate(_: Staff<Text>, period: YearMonth) -> Accepted<PeriodView> {
+  ledger.transaction(tx => {
+    ledger.start_rerating(edit tx, period)
+    Accepted(view(edit tx, period))
+  })
 }
 
-fn close(_: Staff<Text>, edit tx: Tx, period: YearMonth) -> PeriodView {
-  ledger.close(edit tx, period)
-  view(edit tx, period)
+fn close(_: Staff<Text>, period: YearMonth) -> PeriodView {
+  ledger.transaction(tx => {
+    ledger.close(edit tx, period)
+    view(edit tx, period)
+  })
 }
 
-fn reopen(_: Staff<Text>, edit tx: Tx, period: YearMonth) -> PeriodView {
-  ledger.reopen(edit tx, period)
-  view(edit tx, period)
+fn reopen(_: Staff<Text>, period: YearMonth) -> PeriodView {
+  ledger.transaction(tx => {
+    ledger.reopen(edit tx, period)
+    view(edit tx, period)
+  })
 }

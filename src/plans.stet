@@ -17,7 +17,7 @@ pub fn add_routes(edit router: http.Router<Text>) {
 
   // This may have to wait while a large statement is re-rated.
   router.with(http.Options { cpu: 5s, time_limit: 2m }, group => {
-    group.change("PUT /plans/:id/terms", correct_plan)
+    group.write("PUT /plans/:id/terms", correct_plan)
   })
 }
 
@@ -45,7 +45,7 @@ fn show_plan(_: SignedIn<Text>, id: Id) -> Plan {
   error.found(db.one<PlanRow>("select * from plan where id = {id}")).plan()
 }
 
-fn correct_plan(_: Staff<Text>, edit tx: Tx, id: Id, terms: Terms) -> Plan {
-  ledger.correct_plan(edit tx, id, terms)
+fn correct_plan(_: Staff<Text>, id: Id, terms: Terms) -> Plan {
+  ledger.transaction(tx => ledger.correct_plan(edit tx, id, terms))
   Plan { id, terms }
 }

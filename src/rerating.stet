@@ -1,7 +1,6 @@
 // Re-rates a period in the background, since it may have millions of calls. There's a job for each
 // statement, so one is never half re-rated, and batches get their turns in between.
 import tasks
-import server/db
 import server/jobs
 import server/jobs_sql { Queue }
 import ./ledger { Reratings }
@@ -21,5 +20,5 @@ pub fn run() {
 }
 
 fn rerate(_period: Text, job: jobs.Job<StatementKey>) {
-  db.transaction(tx => ledger.rerate(edit tx, job.value))
+  ledger.transaction(tx => ledger.rerate(edit tx, job.value))
 }
