@@ -1,4 +1,5 @@
 import keys
+import sql
 import tasks
 import time
 import server/db
@@ -121,25 +122,25 @@ test "calls that are posted during a re-rating are all kept" {
 }
 
 // ## Changes while a re-rating is under way
+fn execute(statement: sql.Statement) {
+  with db.Pool = db.new_pool(), db.Db = test_db.of_scene() { _ = db.execute(statement) }
+}
+
 // Gives two accounts the same call on one plan, doubles its price, and starts a re-rating. That's
 // held halfway while `meanwhile` runs. Then it's let go, and the period is closed.
 fn interrupt_rerating(meanwhile: fn(TestClient)) {
   ann = set_up()
   _ = post_calls(ann, [record("a", "acme", noon, 60), record("b", "berlin", noon, 60)])
   _ = ann.put("/plans/night/terms", night_terms.replace("0.06", "0.12"))
-  with db.Pool = db.new_pool(), db.Db = test_db.of_scene() {
-    _ = db.execute("""
-      alter table statement add constraint jam check (account_id <> 'berlin') not valid
-      """)
-    expect ann.post("/periods/2027-01/rerate", "").status() == 202
-    wait(5s)
-    expect totals() == ["2027-01 acme 1 0.12", "2027-01 berlin 1 0.06"]
+  execute("alter table statement add constraint jam check (account_id <> 'berlin') not valid")
+  expect ann.post("/periods/2027-01/rerate", "").status() == 202
+  wait(5s)
+  expect totals() == ["2027-01 acme 1 0.12", "2027-01 berlin 1 0.06"]
 
-    meanwhile(ann)
-    wait(5s)
-    expect ann.post("/periods/2027-01/close", "").text_at("code") == "period_rerating"
-    _ = db.execute("alter table statement drop constraint jam")
-  }
+  meanwhile(ann)
+  wait(5s)
+  expect ann.post("/periods/2027-01/close", "").text_at("code") == "period_rerating"
+  execute("alter table statement drop constraint jam")
 
   await_rerating(ann, "2027-01")
   expect ann.post("/periods/2027-01/close", "").status() == 200
@@ -165,6 +166,25 @@ test "a second re-rating during the first counts each statement once" {
     })
 
     expect totals() == ["2027-01 acme 1 0.50", "2027-01 berlin 1 0.50"]
+  })
+}
+
+// The most jobs that any one statement has, whether they're waiting or in hand.
+fn most_jobs() -> Int {
+  counts = test_db.rows("select count(*) from st_jobs where status <> 'done' group by value")
+  counts.filter_map(row => row[0]?.to_int()).max() else 0
+}
+
+test "asking for a re-rating again doesn't queue a statement that's still waiting" {
+  with_server(() => {
+    interrupt_rerating(ann => {
+      for _ in 0..5 {
+        expect ann.post("/periods/2027-01/rerate", "").status() == 202
+      }
+
+      wait(2s)
+      expect most_jobs() == 1
+    })
   })
 }
 
