@@ -5,7 +5,8 @@ import server/db
 import server/scenarios { TestClient, wait }
 import server/test_db
 import ./scene {
-  add_user, admin, await_rerating, post_calls, record, set_up, test_keys, totals, with_server,
+  add_user, admin, await_rerating, night_terms, post_calls, record, set_up, test_keys, totals,
+  with_server,
 }
 
 with scenarios, Keys, keys.KeyChecks = test_keys()
@@ -16,9 +17,12 @@ const noon: Str = "2027-01-10T12:00:00Z"
 // that.
 fn stall_rerating(ann: TestClient, span: Duration, meanwhile: concurrent fn()) {
   _ = post_calls(ann, [record("first", "berlin", noon, 60)])
+
+  // This changes no charge at noon, but gives the re-rating a row to write.
+  _ = ann.put("/plans/night/terms", night_terms.replace("0.12", "0.24"))
   with db.Pool = db.new_pool(), db.Db = test_db.of_scene() {
     _ = db.execute("""
-      alter table statement add constraint gate check (pg_advisory_xact_lock_shared(1) is not null)
+      alter table rated_call add constraint gate check (pg_advisory_xact_lock_shared(1) is not null)
       """)
     _ = tasks.all(
       () => db.snapshot(tx => {
@@ -29,7 +33,8 @@ fn stall_rerating(ann: TestClient, span: Duration, meanwhile: concurrent fn()) {
       () => {
         wait(1s)
         expect ann.post("/periods/2027-01/rerate", "").status() == 202
-        wait(1s)
+        wait(2s)
+        expect test_db.rows("select 1 from st_jobs where status = 'running'").size == 1
         meanwhile()
       },
     )
@@ -68,5 +73,18 @@ test "a write that can't get its turn in two minutes saves nothing, and can be s
     await_rerating(ann, "2027-01")
     expect totals() == ["2027-01 berlin 1 0.06"]
     expect post_calls(ann, [late]).int_at("rated") == 1
+  })
+}
+
+test "a correction that waits for the statement in hand reaches that statement too" {
+  with_server(() => {
+    ann = set_up()
+    _ = post_calls(ann, [record("second", "acme", noon, 60)])
+    stall_rerating(ann, 10s, () => {
+      expect ann.put("/plans/night/terms", night_terms.replace("0.06", "0.50")).status() == 200
+    })
+
+    await_rerating(ann, "2027-01")
+    expect totals() == ["2027-01 acme 1 0.50", "2027-01 berlin 1 0.50"]
   })
 }
