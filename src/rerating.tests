@@ -259,3 +259,48 @@ test "a correction that races a re-rating and a batch leaves like calls at one p
     expect test_db.rows("select distinct amount_due from statement").size == 1
   })
 }
+
+// ## Any run of changes
+type Customer = acme | berlin
+type PlanName = night | other
+type Price = Int where 10 <= it <= 99  // in cents
+
+type Interruption = rerate | correct(PlanName, Price) | move(Customer, PlanName) | pause | crash
+
+test "whatever interrupts a re-rating, its work doesn't pile up, and it ends at the newest terms" (
+  interruptions: [Interruption; 8],
+) {
+  set_time_limit(5m)
+  with_server(() => {
+    var prices = [12, 6], plans = [PlanName.night, PlanName.night]  // by plan, and by customer
+    interrupt_rerating(ann => {
+      _ = post_plan(ann, "other", night_terms)
+      for interruption in interruptions {
+        match interruption {
+          :rerate => _ = ann.post("/periods/2027-01/rerate", "")
+          :correct(plan, price) => {
+            _ = ann.put("/plans/{plan.name}/terms", night_terms.replace("0.06", "0.{price}"))
+            prices[Int(plan)] = price
+          }
+          :move(customer, plan) => {
+            body = "\{\"plan_id\":\"{plan.name}\"}"
+            _ = ann.put("/accounts/{customer.name}/plan-changes/2027-01", body)
+            plans[Int(customer)] = plan
+          }
+          :pause => wait(2s)
+          :crash => {
+            kill()
+            start([])
+          }
+        }
+
+        // One may have begun before the change, and so need another to follow it.
+        expect most_jobs() <= 2
+      }
+    })
+
+    expect totals() == Customer.all.map(
+      customer => "2027-01 {customer.name} 1 0.{prices[Int(plans[Int(customer)])].zero_pad(2)}"
+    )
+  })
+}
