@@ -5,25 +5,34 @@ import server/db
 import server/scenarios { TestClient, wait }
 import server/test_db
 import ./scene {
-  add_user, admin, await_rerating, night_terms, post_calls, record, set_up, test_keys, totals,
-  with_server,
+  add_user, admin, await_rerating, execute, night_terms, post_calls, record, set_up, test_keys,
+  totals, with_server,
 }
 
 with scenarios, Keys, keys.KeyChecks = test_keys()
 
 const noon: Str = "2027-01-10T12:00:00Z"
 
-// Starts a re-rating, and keeps its first statement in hand for this long. `meanwhile` may outlast
+// A job has the ledger's lock while it's saving. It's ending once it has committed.
+type Stage = saving | ending
+
+// Starts a re-rating, and keeps its first job at that stage for this long. `meanwhile` may outlast
 // that.
-fn stall_rerating(ann: TestClient, span: Duration, meanwhile: concurrent fn()) {
+fn stall_rerating(ann: TestClient, stage: Stage, span: Duration, meanwhile: concurrent fn()) {
   _ = post_calls(ann, [record("first", "berlin", noon, 60)])
 
   // This changes no charge at noon, but gives the re-rating a row to write.
   _ = ann.put("/plans/night/terms", night_terms.replace("0.12", "0.24"))
+  execute("""
+    create function gate() returns trigger language plpgsql
+    as 'begin perform pg_advisory_xact_lock_shared(1); return null; end'
+    """)
+  execute(match stage {
+    :saving => "create trigger gate after update on rated_call for each row execute function gate()"
+    :ending => "create trigger gate after delete on st_call for each row execute function gate()"
+  })
+
   with db.Pool = db.new_pool(), db.Db = test_db.of_scene() {
-    _ = db.execute("""
-      alter table rated_call add constraint gate check (pg_advisory_xact_lock_shared(1) is not null)
-      """)
     _ = tasks.all(
       () => db.snapshot(tx => {
         _ = tx.one<Text>("select set_config('idle_in_transaction_session_timeout', '0', true)")
@@ -48,7 +57,7 @@ test "batches that wait for the ledger don't hold up finance or the admin" {
   with_server(() => {
     (ann, fay) = (set_up().with_timeout(5m), add_user("fay", "finance"))
     _ = ann.post("/periods/2026-12/close", "")
-    stall_rerating(ann, 90s, () => {
+    stall_rerating(ann, :saving, 90s, () => {
       _ = tasks.all(
         () => tasks.map_index(crowd, n => {
           expect post_calls(ann, [record("call-{n}", "acme", noon, 60)]).int_at("rated") == 1
@@ -68,7 +77,7 @@ test "batches that wait for the ledger don't hold up finance or the admin" {
 test "a write that can't get its turn in two minutes saves nothing, and can be sent again" {
   with_server(() => {
     (ann, late) = (set_up().with_timeout(5m), record("late", "acme", noon, 60))
-    stall_rerating(ann, 3m, () => { expect post_calls(ann, [late]).status() == 503 })
+    stall_rerating(ann, :saving, 3m, () => { expect post_calls(ann, [late]).status() == 503 })
 
     await_rerating(ann, "2027-01")
     expect totals() == ["2027-01 berlin 1 0.06"]
@@ -76,11 +85,11 @@ test "a write that can't get its turn in two minutes saves nothing, and can be s
   })
 }
 
-test "a correction that waits for the statement in hand reaches that statement too" {
+test "a correction reaches the statement in hand, even if its job has saved it already" {
   with_server(() => {
     ann = set_up()
     _ = post_calls(ann, [record("second", "acme", noon, 60)])
-    stall_rerating(ann, 10s, () => {
+    stall_rerating(ann, each(Stage.all), 10s, () => {
       expect ann.put("/plans/night/terms", night_terms.replace("0.06", "0.50")).status() == 200
     })
 

@@ -1,13 +1,12 @@
 import keys
-import sql
 import tasks
 import time
 import server/db
 import server/scenarios { TestClient, kill, start, wait }
 import server/test_db
 import ./scene {
-  await_rerating, night_terms, post_account, post_calls, post_plan, record, set_up, test_keys,
-  totals, with_server,
+  await_rerating, execute, night_terms, post_account, post_calls, post_plan, record, set_up,
+  test_keys, totals, with_server,
 }
 import ./statement { StatementKey }
 
@@ -122,10 +121,6 @@ test "calls that are posted during a re-rating are all kept" {
 }
 
 // ## Changes while a re-rating is under way
-fn execute(statement: sql.Statement) {
-  with db.Pool = db.new_pool(), db.Db = test_db.of_scene() { _ = db.execute(statement) }
-}
-
 // Gives two accounts the same call on one plan, doubles its price, and starts a re-rating. That's
 // held halfway while `meanwhile` runs. Then it's let go, and the period is closed.
 fn interrupt_rerating(meanwhile: fn(TestClient)) {

@@ -2,6 +2,7 @@
 // and clock.
 import json
 import keys { FakeKeys }
+import sql
 import server/db { Schema }
 import server/scenarios { Reply, TestClient, as_user, becomes_true }
 import server/test_db
@@ -79,4 +80,9 @@ pub fn totals() -> List<Text> {
 
 pub fn await_rerating(client: TestClient, period: Str) {
   expect becomes_true(5m, () => client.get("/periods/{period}").text_at("status") == "open")
+}
+
+// Sends a statement straight to the scene's database.
+pub fn execute(statement: sql.Statement) {
+  with db.Pool = db.new_pool(), db.Db = test_db.of_scene() { _ = db.execute(statement) }
 }
