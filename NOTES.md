@@ -45,7 +45,7 @@
   given month on, add a new plan and move the accounts to it.
 - Any month can be closed, even one that hasn't ended, unless it's being re-rated (409).
 - Re-rating goes a statement at a time. A statement that fails is tried until it succeeds, and its
-  period can't close until then.
+  period can't close until then. Asking again repeats only the statements that were done or in hand.
 - Batches, corrections, changes of plan and changes to a period wait for the statement in hand. After
   two minutes they get 503, and can be sent again. Other requests don't wait for them.
 - There's one currency. A price has up to six places and is at most 1,000 a minute. A call lasts at

@@ -119,9 +119,18 @@ pub fn start_rerating(edit tx: Tx, period: YearMonth) {
     fail error.conflict("the period is closed, so reopen it first", code: "period_closed")
   }
 
-  for account_id in tx.all<Id>("select account_id from {statements()} where period = {period}") {
-    Reratings {}.add(edit tx, "{period}", StatementKey { period, account_id })
-  }
+  queue_for_rerating(edit tx, statements().where("period = {period}"))
+}
+
+// A job that's still waiting will read the newest terms, so its statement needs no other. One
+// that's running may have saved its work already.
+fn queue_for_rerating(edit tx: Tx, rows: sql.Rows<Statements>) {
+  keys = tx.all<StatementKey>("""
+    select period, account_id from {rows}
+    except select owner, value::jsonb ->> 'account_id' from st_jobs
+      where queue = 'reratings' and status = 'waiting'
+    """)
+  for key in keys { Reratings {}.add(edit tx, "{key.period}", key) }
 }
 
 pub fn rerate(edit tx: Tx, key: StatementKey) {
@@ -181,12 +190,10 @@ pub fn change_plan(edit tx: Tx, account_id: Id, first_period: YearMonth, plan_id
 // A re-rating that's under way may have done these accounts by the terms that have just changed. It
 // has to do them again, or it would end with some at the old prices and some at the new.
 fn restart_reratings(edit tx: Tx, account_ids: [Id]) {
-  keys = tx.all<StatementKey>("""
-    select period, account_id from {statements()}
-    where account_id = any({account_ids})
+  queue_for_rerating(edit tx, statements().where("""
+    account_id = any({account_ids})
       and period in (select owner from st_jobs where queue = 'reratings' and status <> 'done')
-    """)
-  for key in keys { Reratings {}.add(edit tx, "{key.period}", key) }
+    """))
 }
 
 // ## Posting
