@@ -1,6 +1,6 @@
 import keys
 import server/scenarios
-import ./scene { add_user, post_calls, record, set_up, test_keys, with_server }
+import ./scene { add_user, post_account, post_calls, record, set_up, test_keys, with_server }
 
 with scenarios, Keys, keys.KeyChecks = test_keys()
 
@@ -35,5 +35,15 @@ test "a closed period with no calls has only the header" {
     ann = add_user("ann", "staff")
     _ = ann.post("/periods/2026-12/close", "")
     expect ann.get("/periods/2026-12/sheet.csv").body.lines() == [header]
+  })
+}
+
+test "an id that a spreadsheet would take for a date or a time is marked" {
+  with_server(() => {
+    (ann, id) = (set_up(), each("MAR12", "SEPT2", "DEC-26", "1-Mar", "5PM"))
+    _ = post_account(ann, id, "night")
+    _ = post_calls(ann, [record("a", id, "2027-01-10T12:00:00Z", 60)])
+    _ = ann.post("/periods/2027-01/close", "")
+    expect ann.get("/periods/2027-01/sheet.csv").body.lines()[1].starts_with("\"'{id}\",")
   })
 }
