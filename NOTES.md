@@ -52,4 +52,6 @@
   most seven days and starts in 1970 to 8999. A minimum or an increment is at most a day, and a plan
   has at most 12 windows. A batch that would take a total past about 153 billion gets 409.
 - An id has 1 to 128 letters, digits or `-_.:@+`, and doesn't start with a dot.
-- In the sheet, an id or a name that a spreadsheet would alter or run has a `'` before it.
+- In the sheet, an id has a `'` before it if it has a digit, unless it's a plain number such as 12.
+  So has an id or a name that a spreadsheet would run, or alter as a number. A name such as "May 5"
+  hasn't, and may be shown as a date.

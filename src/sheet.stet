@@ -30,9 +30,9 @@ fn download(_: SignedIn<Text>, edit tx: Tx, period: YearMonth) -> http.Response 
     where period = {period} order by account_id
     """)
 
-  // A spreadsheet would otherwise drop the zeros from an id such as 007, or run a name as a
-  // formula.
-  var sheet = csv.Writer.for_people(',', [:words, :words])
+  // A spreadsheet would otherwise drop the zeros from an id such as 007, take MAR12 for a date, or
+  // run a name as a formula.
+  var sheet = csv.Writer.for_people(',', [:codes, :words])
   sheet.write_row([
     "account_id", "name", "calls", "billed_seconds", "total", "rounding", "amount_due",
   ])

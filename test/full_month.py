@@ -71,7 +71,7 @@ def check_sheet(records, terms):
     send("POST", "/periods/2027-01/close")
     rows = csv.DictReader(io.StringIO(send("GET", "/periods/2027-01/sheet.csv")))
     assert ({row["account_id"]: Fraction(row["amount_due"]) * 100 for row in rows}
-            == {account: math.ceil(total * 100) for account, total in totals.items()})
+            == {f"'{account}": math.ceil(total * 100) for account, total in totals.items()})
 
 
 def rerate(period):
