@@ -258,7 +258,10 @@ test "a correction that races a re-rating and a batch leaves like calls at one p
 // ## Any run of changes
 type Customer = acme | berlin
 type PlanName = night | other
-type Price = Int where 10 <= it <= 99  // in cents
+
+// In cents. At 6, which the calls were first rated at, the held job would have nothing to write,
+// and so would finish.
+type Price = Int where 10 <= it <= 99
 
 type Interruption = rerate | correct(PlanName, Price) | move(Customer, PlanName) | pause | crash
 
@@ -267,9 +270,9 @@ test "whatever interrupts a re-rating, its work doesn't pile up, and it ends at 
 ) {
   set_time_limit(5m)
   with_server(() => {
-    var prices = [12, 6], plans = [PlanName.night, PlanName.night]  // by plan, and by customer
+    var prices = [12, 9], plans = [PlanName.night, PlanName.night]  // by plan, and by customer
     interrupt_rerating(ann => {
-      _ = post_plan(ann, "other", night_terms)
+      _ = post_plan(ann, "other", night_terms.replace("0.06", "0.09"))
       for interruption in interruptions {
         match interruption {
           :rerate => _ = ann.post("/periods/2027-01/rerate", "")
