@@ -16,6 +16,16 @@
 - **What if a plan is corrected, or an account is moved to another, during a re-rating?** The change
   is accepted, and the re-rating does the accounts concerned again, so it ends with every call at
   the newest terms. The other choices were to refuse the change, or to finish at the older terms.
+- **May a month close if its plan was corrected and nobody re-rated it?** It may, with no warning, so
+  its sheet can mix old and new prices. Closing could refuse until the month is re-rated.
+- **How is a wrong record put right?** It can't be. A call dated 2072 in place of 2027 is billed in
+  2072, and the corrected record is a `conflict`. Starts in the future could be refused, or staff
+  could be given a way to void a call. An account's wrong time zone can't be mended either.
+- **Is the sheet for people or for a program?** For people, so an id such as acme-1 is written
+  `'acme-1`, which keeps MAR12 from becoming a date. A program has to drop the `'`, or be given a
+  plain download of its own.
+- **How many calls can one account make in a month?** No limit is set. But re-rating about 450,000
+  holds up every account's batches for their whole two minutes. More would need a finer lock.
 
 ## Rules that must always hold
 1. A call's billed seconds are its duration rounded up to the increment, and never less than the
@@ -48,6 +58,7 @@
   period can't close until then. Asking again repeats only the statements that were done or in hand.
 - Batches, corrections, changes of plan and changes to a period wait for the statement in hand. After
   two minutes they get 503, and can be sent again. Other requests don't wait for them.
+- A write that's already waiting when its user is removed still goes through.
 - There's one currency. A price has up to six places and is at most 1,000 a minute. A call lasts at
   most seven days and starts in 1970 to 8999. A minimum or an increment is at most a day, and a plan
   has at most 12 windows. A batch that would take a total past about 153 billion gets 409.

@@ -69,7 +69,8 @@ stops at the values that are read from Postgres or sent to it.
   last change to have begun by that period, or its first plan if none has.
 
 The time zones' offsets are taken on trust. The order of a call's pieces is only tested, against a
-model that looks at every second. So is loading an account's zone, plan and changes of plan.
+model that looks at every second. So is loading an account's zone, plan and changes of plan, and
+that posting and re-rating ask for the plan of each call's own account and period.
 
 **Proved of a statement,** unless the code panics:
 - Adding or re-rating a call keeps its count of calls, its billed seconds and its total equal to the
@@ -104,9 +105,13 @@ The lookups, and saving the rows, are only tested.
   never change (4, 6).
 - No statement or call of a closed period is added, changed or deleted (7).
 
+Postgres doesn't check that a re-rating has ended before its period closes, so close one by the
+route and never by SQL.
+
 **Only tested:** that a re-rating misses no call, and ends at the newest terms if a plan changes
-while it's under way (6, 7); the replies and the sheet; requests that race; and crashes and lost
-replies. src/ledger.tests compares the server with a plain list of calls, on generated actions.
+while it's under way (6, 7); that repeats don't pile up its work; the replies and the sheet; requests
+that race; and crashes and lost replies.
+src/ledger.tests compares the server with a plain list of calls, on generated actions.
 test/full_month.py bills a month on two real servers, and checks the sheet in exact fractions.
 
 ## The code
