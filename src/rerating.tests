@@ -273,7 +273,7 @@ test "whatever interrupts a re-rating, its work doesn't pile up, and it ends at 
     var prices = [12, 9], plans = [PlanName.night, PlanName.night]  // by plan, and by customer
     interrupt_rerating(ann => {
       _ = post_plan(ann, "other", night_terms.replace("0.06", "0.09"))
-      for interruption in interruptions {
+      for at, interruption in interruptions {
         match interruption {
           :rerate => _ = ann.post("/periods/2027-01/rerate", "")
           :correct(plan, price) => {
@@ -292,8 +292,9 @@ test "whatever interrupts a re-rating, its work doesn't pile up, and it ends at 
           }
         }
 
-        // One may have begun before the change, and so need another to follow it.
-        expect most_jobs() <= 2
+        // One may have begun before the change, and so need another to follow it. One that a crash
+        // cut short counts as running until its lease ends.
+        expect most_jobs() <= 2 + interruptions[..at].count(earlier => earlier == :crash)
       }
     })
 
