@@ -2,7 +2,7 @@ import keys
 import tasks
 import time
 import server/db
-import server/scenarios { TestClient, kill, start, wait }
+import server/scenarios { TestClient, kill, move_clock, start, wait }
 import server/test_db
 import ./scene {
   await_rerating, execute, night_terms, post_account, post_calls, post_plan, record, set_up,
@@ -136,6 +136,7 @@ fn interrupt_rerating(meanwhile: fn(TestClient)) {
   wait(5s)
   expect ann.post("/periods/2027-01/close", "").text_at("code") == "period_rerating"
   execute("alter table statement drop constraint jam")
+  move_clock(1m)  // to the failed job's next try
 
   await_rerating(ann, "2027-01")
   expect ann.post("/periods/2027-01/close", "").status() == 200
