@@ -1,31 +1,10 @@
 # Notes
 
 ## Open questions about the spec
-- **Where do the seconds that rounding up adds go?** They go in the call's last piece, so a call
-  that ends just before a peak window pays no peak price. The other reading lays the billed seconds
-  along the clock, past the end of the call.
-- **Is a call of zero seconds billed?** The spec says "never less than the minimum", so it's billed
-  the minimum. If a switch reports unanswered calls, leave them out of the batch.
-- **Is the "minimum first charge" seconds or money?** Seconds, since the spec compares it with billed
-  seconds. It needn't be a multiple of the increment: with 45 and 30, calls are billed 45, 60, 90….
-- **How can a total be both the sum of its charges and rounded to the cent?** There are two figures.
-  The `total` is the exact sum, and the `amount_due` is that total rounded once.
-- **What is a billing period, and whose clock do the windows follow?** A calendar month, and the
-  clock of the account's time zone. A call belongs wholly to the month in which it starts.
-- **May a closed period change?** No. It refuses late calls and re-rating until staff reopen it.
-- **What if a plan is corrected, or an account is moved to another, during a re-rating?** The change
-  is accepted, and the re-rating does the accounts concerned again, so it ends with every call at
-  the newest terms. The other choices were to refuse the change, or to finish at the older terms.
-- **May a month close if its plan was corrected and nobody re-rated it?** It may, with no warning, so
-  its sheet can mix old and new prices. Closing could refuse until the month is re-rated.
-- **How is a wrong record put right?** It can't be. A call dated 2072 in place of 2027 is billed in
-  2072, and the corrected record is a `conflict`. Starts in the future could be refused, or staff
-  could be given a way to void a call. An account's wrong time zone can't be mended either.
-- **Is the sheet for people or for a program?** For people, so an id such as acme-1 is written
-  `'acme-1`, which keeps MAR12 from becoming a date. A program has to drop the `'`, or be given a
-  plain download of its own.
-- **How many calls can one account make in a month?** No limit is set. But re-rating about 450,000
-  holds up every account's batches for their whole two minutes. More would need a finer lock.
+- **Do the same windows in another order make different terms?** Yes, since "any difference in the
+  terms counts". It asks for a re-rating that changes nothing. The other reading ignores the order.
+- **Should a new release's time zone rules outdate a statement?** They don't, since they aren't
+  terms. If a release changes a zone's offsets in a month that has calls, re-rate that month.
 
 ## Rules that must always hold
 1. A call's billed seconds are its duration rounded up to the increment, and never less than the
@@ -38,8 +17,20 @@
 6. Re-rating prices every call of the period by its plan as it now stands, and loses or adds none.
    If the plan changes partway, it still ends with every call at the newest terms.
 7. Nothing in a period changes while it's closed, and it never closes half re-rated.
+8. Unless staff ask for `as_rated`, a month only closes when re-rating it would change no charge and
+   no amount due, whatever requests arrive at the same time.
+9. Reading the plain download as CSV gives back every id and name exactly, with the sheet's figures.
 
 ## Other rules
+- The seconds that rounding up adds go in the call's last piece, so a call that ends just before a
+  peak window pays no peak price.
+- The minimum is in seconds, and needn't be a multiple of the increment: with 45 and 30, calls are
+  billed 45, 60, 90…. A call of zero seconds is billed the minimum.
+- A statement's `total` is the exact sum, and its `amount_due` is that total rounded once.
+- A period is a calendar month, on the clock of the account's time zone, which the windows follow
+  too. A call belongs wholly to the month in which it starts.
+- A closed period refuses late calls and re-rating until staff reopen it.
+- A correction or a move during a re-rating is accepted, and the accounts concerned are done again.
 - A window includes its start and not its end, and applies every day. Windows may overlap. One that
   starts and ends at the same time is refused, and a plan with none has only its off-peak price.
 - Windows follow the wall clock through a change of daylight saving time. An account's time zone
@@ -53,7 +44,16 @@
   statement's rounding rule, change only when their period is re-rated. Closing doesn't re-rate.
 - A plan has no history, so re-rating an old period uses its terms of today. To change prices from a
   given month on, add a new plan and move the accounts to it.
-- Any month can be closed, even one that hasn't ended, unless it's being re-rated (409).
+- A statement is *outdated* once its account's terms for that month change in any way, by a
+  correction or a move. One that leaves them equal, or comes before its first call, doesn't count.
+  It stays outdated until it's re-rated, even if the terms are changed back or calls are added.
+- Any month can be closed, even one that hasn't ended, unless it's being re-rated (409
+  `period_rerating`) or else has outdated statements (409 `period_outdated`). `as_rated=true` lifts
+  only the second. `as_rated=false` is the same as leaving it out, and any other value gets 400.
+- A closed month shows the `outdated` that it closed with, and closing it again is 200. Once it's
+  reopened, changes that were made while it was closed count too.
+- Statements from before `outdated` was kept count as outdated. A month that was closed by then
+  shows 0 until it's reopened.
 - Re-rating goes a statement at a time. A statement that fails is tried until it succeeds, and its
   period can't close until then. Asking again repeats only the statements that were done or in hand.
 - Batches, corrections, changes of plan and changes to a period wait for the statement in hand. After
@@ -66,3 +66,5 @@
 - In the sheet, an id has a `'` before it if it has a digit, unless it's a plain number such as 12.
   So has an id or a name that a spreadsheet would run, or alter as a number. A name such as "May 5"
   hasn't, and may be shown as a date.
+- The plain download has the sheet's header, rows, order and figures, and marks nothing. It's UTF-8
+  with no byte order mark, and a cell is only quoted where CSV needs that.
