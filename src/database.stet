@@ -165,5 +165,29 @@ pub Migrations is db.Schema {
       "statement",
       "not exists (select 1 from closed_period where period = old.period)",
     ),
+
+    // An older build would correct a plan and leave its revision as it was, so it mustn't start.
+    db.step("add_plan_revision", "alter table plan add column revision bigint not null default 0")
+      .block_rollback(),
+
+    // These aren't columns of `statement`, since a move can change them while a period is closed.
+    // The statements that are already saved get no row, since nobody knows what they were rated by.
+    db.step(
+      "create_rated_by",
+      """
+        create table rated_by (
+          period text not null,
+          account_id text not null,
+          plan_id text not null,
+          revision bigint not null,
+          primary key (period, account_id),
+          foreign key (period, account_id) references statement on delete cascade);
+        create index rated_by_account on rated_by (account_id)
+        """,
+    ),
+    db.step(
+      "add_closed_period_outdated",
+      "alter table closed_period add column outdated bigint not null default 0",
+    ),
   ]
 }

@@ -61,6 +61,47 @@ fn declare(edit entry: Entry, edit groups: db_group.Groups, key: StatementKey, c
   )
 }
 
+// ## Outdated statements
+// The plan that each statement is rated by, and the revision that it had then. A correction starts
+// a new revision, and so outdates years of statements without writing to any.
+pub type RatedBy {}
+RatedBy is tables.Shared { name = "rated_by" }
+
+// Every other statement is outdated, including one that has no row here.
+fn up_to_date() -> sql.Rows<RatedBy> {
+  RatedBy.rows().read_only().where("(plan_id, revision) in (select id, plan.revision from plan)")
+}
+
+// Records that all of these statements' calls are rated by the terms that they have now.
+fn mark_up_to_date(edit tx: Tx, keys: [StatementKey], known: Tariffs) {
+  if keys.is_empty() { return }
+  periods = keys.map(key => key.period)
+  account_ids = keys.map(key => copy key.account_id)
+  plan_ids = keys.map(key => known.tariff(key.account_id, key.period).plan_id)
+  tx.execute("""
+    insert into {RatedBy.rows()} (period, account_id, plan_id, revision)
+    select period, account_id, plan_id, revision
+    from unnest({periods}::text[], {account_ids}::text[], {plan_ids}::text[])
+      as marked (period, account_id, plan_id)
+    join plan on plan.id = marked.plan_id
+    on conflict (period, account_id)
+      do update set plan_id = excluded.plan_id, revision = excluded.revision
+    """)
+}
+
+fn count_outdated(edit tx: Tx, period: YearMonth) -> Int {
+  row.required(tx.one<Int>("""
+    select (select count(*) from {statements()} where period = {period})
+      - (select count(*) from {up_to_date()} where period = {period})
+    """))
+}
+
+// How many of a period's statements are outdated, or were when it closed.
+pub fn outdated(edit tx: Tx, period: YearMonth) -> Int {
+  tx.one<Int>("select outdated from {ClosedPeriods.rows()} where period = {period}")
+    else count_outdated(edit tx, period)
+}
+
 // ## Closing
 pub fn is_closed(edit tx: Tx, period: YearMonth) -> Bool { closed_periods(edit tx).has(period) }
 
@@ -77,7 +118,11 @@ pub fn close(edit tx: Tx, period: YearMonth) {
     fail error.conflict("the period is still being re-rated", code: "period_rerating")
   }
 
-  tx.execute("insert into {ClosedPeriods.rows()} (period) values ({period}) on conflict do nothing")
+  count = count_outdated(edit tx, period)
+  tx.execute("""
+    insert into {ClosedPeriods.rows()} (period, outdated) values ({period}, {count})
+    on conflict do nothing
+    """)
 }
 
 pub fn reopen(edit tx: Tx, period: YearMonth) {
@@ -142,7 +187,8 @@ pub fn rerate(edit tx: Tx, key: StatementKey) {
   // closed since, or its plan changed, and then this statement alone would get the new terms.
   if not is_being_rerated(edit tx, key.period) { return }
 
-  tariff = tariffs.load(edit tx, [key.account_id]).tariff(key.account_id, key.period)
+  known = tariffs.load(edit tx, [key.account_id])
+  tariff = known.tariff(key.account_id, key.period)
   var after: Text? = none
   loop {
     rows = calls().where("period = {key.period} and account_id = {key.account_id}")
@@ -155,8 +201,10 @@ pub fn rerate(edit tx: Tx, key: StatementKey) {
       (entry, _) => entry.rerate(tariff),
     )
 
-    after = page.next else return
+    after = page.next else break
   }
+
+  mark_up_to_date(edit tx, [key], known)
 }
 
 data CallId is Row { id: Id }
@@ -167,7 +215,13 @@ pub fn correct_plan(edit tx: Tx, plan_id: Id, terms: Terms) {
   claim before Db.tx_read { take_turn returned _ }
 
   take_turn(edit tx)
-  tx.must_change("update plan set terms = {json.AsText(terms)} where id = {plan_id}")
+  earlier = error.found(tx.one<json.AsText<Terms>>("select terms from plan where id = {plan_id}"))
+  if terms != earlier.value {
+    tx.must_change("""
+      update plan set terms = {json.AsText(terms)}, revision = revision + 1 where id = {plan_id}
+      """)
+  }
+
   account_ids = tx.all<Id>("""
     select id from account where plan_id = {plan_id}
     union select account_id from plan_change where plan_id = {plan_id}
@@ -179,11 +233,24 @@ pub fn change_plan(edit tx: Tx, account_id: Id, first_period: YearMonth, plan_id
   claim before Db.tx_read { take_turn returned _ }
 
   take_turn(edit tx)
+  earlier = tariffs.load(edit tx, [account_id])
   tx.execute("""
     insert into plan_change (account_id, first_period, plan_id)
     values ({account_id}, {first_period}, {plan_id})
     on conflict (account_id, first_period) do update set plan_id = excluded.plan_id
     """)
+  later = tariffs.load(edit tx, [account_id])
+
+  // A statement whose terms are the same stays up to date, under the plan that it now has.
+  unchanged = tx.all<StatementKey>("""
+    select period, account_id from {up_to_date()} where account_id = {account_id}
+    """)
+    .filter(
+      key => earlier.tariff(account_id, key.period).terms
+        == later.tariff(account_id, key.period).terms
+    )
+  tx.execute("delete from {RatedBy.rows()} where account_id = {account_id}")
+  mark_up_to_date(edit tx, unchanged, later)
   restart_reratings(edit tx, [account_id])
 }
 
@@ -236,17 +303,21 @@ fn already_rated(edit tx: Tx, records: [Record]) -> Map<Text, Record> {
 
 fn save(edit tx: Tx, postings: [Posting], known: Tariffs) {
   claim if succeeds {
-    db_group.update_each<Posting, Entry, ()>(items: postings) returned _
+    db_group.update_each<Posting, Entry, StatementKey?>(items: postings) returned _
   }
 
-  _ = db_group.update_each(
+  begun = db_group.update_each(
     edit tx,
     postings,
     Entry {},
     (entry, groups, Posting { key, record }) => declare(edit entry, edit groups, key, record.id),
-    (entry, Posting { key, record }) => entry.post(
-      known.tariff(key.account_id, key.period),
-      record,
-    ),
+    (entry, Posting { key, record }) => {
+      is_first = entry.totals is none
+      entry.post(known.tariff(key.account_id, key.period), record)
+      if is_first { some(copy key) } else { none }
+    },
   )
+
+  // Only a statement's first call counts, since a later one leaves the others as they were rated.
+  mark_up_to_date(edit tx, begun.filter_map(key => key), known)
 }

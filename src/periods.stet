@@ -28,6 +28,7 @@ data PeriodView is Json {
   status: Status,
   statements: Int,
   awaiting_rerating: Int,
+  outdated: Int,
   calls: Int,
   amount_due: Cents,
 }
@@ -50,6 +51,7 @@ fn view(edit tx: Tx, period: YearMonth) -> PeriodView {
     },
     statements: sums.statements,
     awaiting_rerating,
+    outdated: ledger.outdated(edit tx, period),
     calls: sums.calls,
     amount_due: sums.amount_due,
   }

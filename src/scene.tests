@@ -52,6 +52,31 @@ pub fn set_up() -> TestClient {
   ann
 }
 
+// Terms that bill each second at one price.
+pub fn flat_terms(price: Str) -> Text {
+  """
+    \{"peak_price":{price}, "off_peak_price":{price}, "peak_windows":[], "minimum_seconds":0,
+    "increment_seconds":1, "rounding":"half_up"}
+    """
+}
+
+// Adds the plans "flat" and "dear", and two accounts on "flat", each with a minute's call in
+// December 2026. Returns a member of staff.
+pub fn set_up_december() -> TestClient {
+  ann = add_user("ann", "staff")
+  expect post_plan(ann, "flat", flat_terms("1.20")).status() == 201
+  expect post_plan(ann, "dear", flat_terms("2.40")).status() == 201
+  add_december_caller(ann, "acme-1", "Acme")
+  add_december_caller(ann, "bob", "Bob")
+  ann
+}
+
+pub fn add_december_caller(client: TestClient, id: Str, name: Str) {
+  account = json.object().text("id", id).text("name", name).text("plan_id", "flat")
+  expect client.post("/accounts", account.finish()).status() == 201
+  expect post_calls(client, [record(id, id, "2026-12-10T12:00:00Z", 60)]).int_at("rated") == 1
+}
+
 pub fn record(id: Str, account_id: Str, started_at: Str, seconds: Int) -> Text {
   json.object()
     .text("id", id)

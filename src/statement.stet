@@ -22,7 +22,7 @@ pub Record is Json
 pub Record is Row
 
 // What an account's calls are rated by.
-pub data Tariff { terms: Terms, local: Zone }
+pub data Tariff { plan_id: Text, terms: Terms, local: Zone }
 
 pub data RatedCall {
   started_at: CallStart,

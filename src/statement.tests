@@ -8,7 +8,7 @@ fn flat_tariff(price: PricePerMinute, rounding: Rounding) -> Tariff {
     rounding,
   }
 
-  Tariff { terms, local: Zone.new_utc() }
+  Tariff { plan_id: "flat", terms, local: Zone.new_utc() }
 }
 
 fn record(duration_seconds: CallSeconds) -> Record {

@@ -9,9 +9,14 @@ import ./local_time
 import ./rating { Terms }
 import ./statement { Record, Tariff }
 
-data Account is Row { id: Text, time_zone: Text, terms: json.AsText<Terms> }
+data Account is Row { id: Text, time_zone: Text, plan_id: Text, terms: json.AsText<Terms> }
 
-data PlanChange is Row { account_id: Text, first_period: YearMonth, terms: json.AsText<Terms> }
+data PlanChange is Row {
+  account_id: Text,
+  first_period: YearMonth,
+  plan_id: Text,
+  terms: json.AsText<Terms>,
+}
 
 pub type Tariffs {
   accounts: Map<Text, Account>,
@@ -22,11 +27,12 @@ pub type Tariffs {
 // An id that's no account's is left out.
 pub fn load(edit tx: Tx, account_ids: [Id]) -> Tariffs {
   found = tx.all<Account>("""
-    select account.id, time_zone, terms from account join plan on plan.id = account.plan_id
+    select account.id, time_zone, plan_id, terms from account join plan on plan.id = account.plan_id
     where account.id = any({account_ids})
     """)
   changes = tx.all<PlanChange>("""
-    select account_id, first_period, terms from plan_change join plan on plan.id = plan_change.plan_id
+    select account_id, first_period, plan_id, terms
+    from plan_change join plan on plan.id = plan_change.plan_id
     where account_id = any({account_ids})
     """)
   zone_names = Set.of(found.map(account => copy account.time_zone)).keys()
@@ -58,27 +64,32 @@ pub fn Tariffs.tariff(self, account_id: Str, period: YearMonth) -> Tariff {
   claim @accounts.get(account_id) is some(account)
     and @zones.get(account.time_zone) is some(local)
     and identical(result.local, local)
-    and is_in_force(result.terms, account, @changes.get(account_id) else [], period)
+    and is_in_force(result, account, @changes.get(account_id) else [], period)
 
   account = @accounts.get(account_id) else panic("a statement's account was loaded")
   change = latest_change(@changes.get(account_id) else [], period)
-  Tariff { terms: change?.terms.value else account.terms.value, local: @zone_of(account) }
+  Tariff {
+    plan_id: change?.plan_id else account.plan_id,
+    terms: change?.terms.value else account.terms.value,
+    local: @zone_of(account),
+  }
 }
 
 // The plan is that of the last change to have begun by this period, whatever order they're listed
 // in, or the account's first plan if none has.
 spec fn is_in_force(
-  terms: Terms,
+  tariff: Tariff,
   account: Account,
   changes: [PlanChange],
   period: YearMonth,
 ) -> Bool {
   if every change in changes { month_number(period) < month_number(change.first_period) } {
-    return terms == account.terms.value
+    return tariff.plan_id == account.plan_id and tariff.terms == account.terms.value
   }
 
   any change in changes {
-    terms == change.terms.value
+    tariff.plan_id == change.plan_id
+      and tariff.terms == change.terms.value
       and month_number(change.first_period) <= month_number(period)
       and every other in changes {
         not (month_number(change.first_period)

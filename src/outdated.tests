@@ -1,0 +1,170 @@
+// Which statements are outdated, and what that means for closing their month.
+import keys
+import sql
+import server/db { Schema }
+import server/scenarios { Reply, TestClient }
+import server/test_db
+import ./database
+import ./main
+import ./scene {
+  add_december_caller, add_user, await_rerating, flat_terms, post_calls, post_plan, record,
+  set_up_december, test_keys, with_server,
+}
+
+with scenarios, Keys, keys.KeyChecks = test_keys()
+
+// A period's status, amount due and count of outdated statements.
+fn summary(period: Reply) -> Text {
+  "{period.text_at("status")} {period.json_at("amount_due")} {period.int_at("outdated")}"
+}
+
+fn december(ann: TestClient) -> Text { summary(ann.get("/periods/2026-12")) }
+
+fn correct(ann: TestClient, plan_id: Str, terms: Str) {
+  expect ann.put("/plans/{plan_id}/terms", terms).status() == 200
+}
+
+fn move_bob(ann: TestClient, first_period: Str, plan_id: Str) {
+  reply = ann.put("/accounts/bob/plan-changes/{first_period}", "\{\"plan_id\":\"{plan_id}\"}")
+  expect reply.status() == 200
+}
+
+fn rerate(ann: TestClient) {
+  expect ann.post("/periods/2026-12/rerate", "").status() == 202
+  await_rerating(ann, "2026-12")
+}
+
+fn close(ann: TestClient, query: Str = "") -> Reply {
+  ann.post("/periods/2026-12/close{query}", "")
+}
+
+fn reopen(ann: TestClient) -> Reply { ann.post("/periods/2026-12/reopen", "") }
+
+test "a correction outdates its plan's statements until they're re-rated" {
+  with_server(() => {
+    ann = set_up_december()
+    expect december(ann) == "open 2.40 0"
+    correct(ann, "flat", flat_terms("0.12"))
+    _ = post_calls(ann, [record("late", "acme-1", "2026-12-10T13:00:00Z", 60)])
+    expect december(ann) == "open 2.52 2"
+
+    expect summary(ann.post("/periods/2026-12/rerate", "")) == "rerating 2.52 2"
+    await_rerating(ann, "2026-12")
+    expect december(ann) == "open 0.36 0"
+    expect summary(close(ann)) == "closed 0.36 0"
+  })
+}
+
+test "any difference in the terms counts, even if it changes no charge" {
+  with_server(() => {
+    (field, corrected) = each(
+      (`"peak_price":1.20`, `"peak_price":1.200001`),
+      (`"off_peak_price":1.20`, `"off_peak_price":1.200001`),
+      ("[]", `[{"from":"22:00","until":"06:00"}]`),
+      (`"minimum_seconds":0`, `"minimum_seconds":1`),
+      (`"increment_seconds":1`, `"increment_seconds":2`),
+      ("half_up", "half_even"),
+    )
+    ann = set_up_december()
+    correct(ann, "flat", flat_terms("1.20").replace(field, corrected))
+    expect december(ann) == "open 2.40 2"
+  })
+}
+
+test "only a change to an account's terms for the month outdates its statement" {
+  with_server(() => {
+    ann = set_up_december()
+    for price in ["1.20", "1.2"] { correct(ann, "flat", flat_terms(price)) }
+    correct(ann, "dear", flat_terms("3.00"))
+    move_bob(ann, "2027-01", "dear")
+    expect december(ann) == "open 2.40 0"
+    move_bob(ann, "2026-11", "dear")
+    expect december(ann) == "open 2.40 1"
+    rerate(ann)
+    expect december(ann) == "open 4.20 0"
+  })
+}
+
+test "a move to equal terms outdates nothing, and then only the new plan's corrections count" {
+  with_server(() => {
+    ann = set_up_december()
+    _ = post_plan(ann, "twin", flat_terms("1.20"))
+    move_bob(ann, "2026-12", "twin")
+
+    // December's own move outranks the first of these, and the second comes after it.
+    for period in ["2026-11", "2027-01"] { move_bob(ann, period, "dear") }
+    correct(ann, "dear", flat_terms("3.00"))
+    expect december(ann) == "open 2.40 0"
+
+    correct(ann, "flat", flat_terms("0.12"))
+    expect december(ann) == "open 2.40 1"
+    correct(ann, "twin", flat_terms("0.12"))
+    expect december(ann) == "open 2.40 2"
+  })
+}
+
+test "changing the terms back mends nothing, and a later statement isn't outdated" {
+  with_server(() => {
+    ann = set_up_december()
+    for price in ["0.12", "1.20"] { correct(ann, "flat", flat_terms(price)) }
+    expect december(ann) == "open 2.40 2"
+    add_december_caller(ann, "new", "New")
+    expect december(ann) == "open 3.60 2"
+    expect ann.get("/periods/2026-12").int_at("statements") == 3
+  })
+}
+
+test "moving an account back mends nothing, and nor does moving it on to equal terms" {
+  with_server(() => {
+    ann = set_up_december()
+    _ = post_plan(ann, "twin", flat_terms("1.20"))
+    for plan_id in ["dear", "flat", "twin"] {
+      move_bob(ann, "2026-12", plan_id)
+      expect december(ann) == "open 2.40 1"
+    }
+
+    correct(ann, "flat", flat_terms("0.12"))
+    rerate(ann)
+    for price in ["0.60", "1.20"] { correct(ann, "twin", flat_terms(price)) }
+    move_bob(ann, "2027-01", "dear")
+    expect december(ann) == "open 1.32 1"
+  })
+}
+
+test "a change while a month is closed counts once it's reopened" {
+  with_server(() => {
+    (ann, is_undone) = (set_up_december(), each(false, true))
+    expect summary(close(ann)) == "closed 2.40 0"
+    correct(ann, "flat", flat_terms("1.20").replace("half_up", "up"))
+    if is_undone { correct(ann, "flat", flat_terms("1.20")) }
+    expect december(ann) == "closed 2.40 0"
+    expect summary(close(ann)) == "closed 2.40 0"
+    expect summary(reopen(ann)) == "open 2.40 2"
+  })
+}
+
+// What the last release saved of a call in November, which it closed, and one in December.
+const saved_earlier: Sql = """
+  insert into plan values ('flat', '\{"peak_price":1.2, "off_peak_price":1.2, "peak_windows":[],
+    "minimum_seconds":0, "increment_seconds":1, "rounding":"half_up"}');
+  insert into account values ('bob', 'Bob', 'UTC', 'flat');
+  with added as (
+    insert into statement select period, 'bob', 1, 60, 72000000, 'half_up', 1.20
+    from unnest(array['2026-11', '2026-12']) period returning period)
+  insert into rated_call select period, period, 'bob', (period || '-10')::timestamptz, 60, 60,
+    '[\{"band":"off_peak","seconds":60}]', 1.2, 1.2, 72000000 from added;
+  insert into closed_period values ('2026-11')
+  """
+
+test "statements from before they were tracked are outdated, unless their month stays closed" {
+  test_db.run(main.main, database.Migrations.steps[..22], inserts: [saved_earlier], () => {
+    ann = add_user("ann", "staff")
+    _ = post_calls(ann, [record("late", "bob", "2026-12-10T13:00:00Z", 60)])
+    expect december(ann) == "open 2.40 1"
+    rerate(ann)
+    expect december(ann) == "open 2.40 0"
+
+    expect summary(ann.post("/periods/2026-11/close", "")) == "closed 1.20 0"
+    expect summary(ann.post("/periods/2026-11/reopen", "")) == "open 1.20 1"
+  })
+}
