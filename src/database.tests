@@ -131,7 +131,11 @@ test "the database refuses each write to a period for as long as it's closed" {
       "insert into statement values ('2027-02', 'new', 0, 0, 0, 'up', 0)",
     ]) is none
 
-    for period in ["2026-12", "2027-01"] { _ = ann.post("/periods/{period}/close", "") }
+    // The statements that were added by hand count as outdated.
+    for period in ["2026-12", "2027-01"] {
+      _ = ann.post("/periods/{period}/close?as_rated=true", "")
+    }
+
     expect write.broken_rule() == write.rule
     _ = ann.post("/periods/2027-01/reopen", "")
     expect write.broken_rule() is none

@@ -54,7 +54,8 @@ data Model {
   moves: Map<(Customer, Month), PlanName> = Map(),
   charges: List<Charge> = [],
   roundings: Map<(Customer, Month), Text> = Map(),
-  closed: Set<Month> = Set(),
+  outdated: Set<(Customer, Month)> = Set(),
+  closed: Map<Month, Int> = Map(),  // with how many were outdated then
 }
 
 fn Model.offer_for(self, call: Call) -> Offer {
@@ -84,7 +85,21 @@ fn Model.rerate(edit self, month: Month) {
     offer = @offer_for(call)
     @charges[at].mills = offer.mills * call.minutes
     @roundings[(call.customer, month)] = offer.rounding
+    _ = @outdated.swap_remove((call.customer, month))
   }
+}
+
+// Makes a change, and outdates each statement whose terms it alters.
+fn Model.change_terms(edit self, change: fn(edit Model)) {
+  earlier = copy self
+  change(edit self)
+  for Charge { call, .. } in earlier.charges {
+    if @offer_for(call) != earlier.offer_for(call) { @outdated.add((call.customer, call.month())) }
+  }
+}
+
+fn Model.count_outdated(self, month: Month) -> Int {
+  @closed.get(month) else @outdated.count(key => key.1 == month)
 }
 
 // A month's rows in finance's sheet.
@@ -115,6 +130,7 @@ type Action =
   | move(Customer, Month, PlanName)
   | rerate(Month)
   | close(Month)
+  | close_as_rated(Month)
   | reopen(Month)
   | crash
 
@@ -144,7 +160,7 @@ fn act_on_both(ann: TestClient, edit model: Model, action: Action) {
     :post(calls) => post_to_both(ann, edit model, calls)
     :correct(plan, offer) => {
       expect ann.put("/plans/{plan.name}/terms", offer.terms()).status() == 200
-      model.offers[Int(plan)] = offer
+      model.change_terms(changed => changed.offers[Int(plan)] = offer)
     }
     :move(customer, month, plan) => {
       reply = ann.put(
@@ -152,7 +168,7 @@ fn act_on_both(ann: TestClient, edit model: Model, action: Action) {
         "\{\"plan_id\":\"{plan.name}\"}",
       )
       expect reply.status() == if customer == :nobody { 404 } else { 200 }
-      model.moves[(customer, month)] = plan
+      model.change_terms(changed => changed.moves[(customer, month)] = plan)
     }
     :rerate(month) => {
       reply = ann.post("/periods/{month.period}/rerate", "")
@@ -162,8 +178,21 @@ fn act_on_both(ann: TestClient, edit model: Model, action: Action) {
       model.rerate(month)
     }
     :close(month) => {
-      expect ann.post("/periods/{month.period}/close", "").status() == 200
-      model.closed.add(month)
+      reply = ann.post("/periods/{month.period}/close", "")
+      if reply.status() == 200 and not model.closed.has(month) {
+        // Whatever counts as outdated, nobody is invoiced at old prices.
+        var rerated = copy model
+        rerated.rerate(month)
+        expect rerated.charges == model.charges and rerated.rows(month) == model.rows(month)
+      }
+
+      is_allowed = model.closed.has(month) or model.count_outdated(month) == 0
+      expect reply.status() == if is_allowed { 200 } else { 409 }
+      if is_allowed { model.closed[month] = model.count_outdated(month) }
+    }
+    :close_as_rated(month) => {
+      expect ann.post("/periods/{month.period}/close?as_rated=true", "").status() == 200
+      model.closed[month] = model.count_outdated(month)
     }
     :reopen(month) => {
       expect ann.post("/periods/{month.period}/reopen", "").status() == 200
@@ -181,6 +210,7 @@ fn compare(ann: TestClient, model: Model) {
   for month in Month.all {
     rows = model.rows(month)
     for row in rows { expected.push("{month.period} {row[0]} {row[2]} {row[6]}") }
+    expect ann.get("/periods/{month.period}").int_at("outdated") == model.count_outdated(month)
     sheet = ann.get("/periods/{month.period}/sheet.csv")
     expect sheet.status() == if model.closed.has(month) { 200 } else { 409 }
     if model.closed.has(month) {
@@ -209,7 +239,11 @@ test "the server agrees with a plain list of calls" (opening: [Call; 3], actions
       compare(ann, model)
     }
 
-    for month in Month.all { act_on_both(ann, edit model, :close(month)) }
+    for month in Month.all {
+      act_on_both(ann, edit model, :close(month))
+      act_on_both(ann, edit model, :close_as_rated(month))
+    }
+
     compare(ann, model)
   })
 }

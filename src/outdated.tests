@@ -2,12 +2,12 @@
 import keys
 import sql
 import server/db { Schema }
-import server/scenarios { Reply, TestClient }
+import server/scenarios { Reply, TestClient, wait }
 import server/test_db
 import ./database
 import ./main
 import ./scene {
-  add_december_caller, add_user, await_rerating, flat_terms, post_calls, post_plan, record,
+  add_december_caller, add_user, await_rerating, execute, flat_terms, post_calls, post_plan, record,
   set_up_december, test_keys, with_server,
 }
 
@@ -38,6 +38,7 @@ fn close(ann: TestClient, query: Str = "") -> Reply {
   ann.post("/periods/2026-12/close{query}", "")
 }
 
+fn refusal(reply: Reply) -> Text { "{reply.status()} {reply.text_at("code")}" }
 fn reopen(ann: TestClient) -> Reply { ann.post("/periods/2026-12/reopen", "") }
 
 test "a correction outdates its plan's statements until they're re-rated" {
@@ -46,6 +47,8 @@ test "a correction outdates its plan's statements until they're re-rated" {
     expect december(ann) == "open 2.40 0"
     correct(ann, "flat", flat_terms("0.12"))
     _ = post_calls(ann, [record("late", "acme-1", "2026-12-10T13:00:00Z", 60)])
+    expect december(ann) == "open 2.52 2"
+    expect refusal(close(ann)) == "409 period_outdated"
     expect december(ann) == "open 2.52 2"
 
     expect summary(ann.post("/periods/2026-12/rerate", "")) == "rerating 2.52 2"
@@ -140,6 +143,50 @@ test "a change while a month is closed counts once it's reopened" {
     expect december(ann) == "closed 2.40 0"
     expect summary(close(ann)) == "closed 2.40 0"
     expect summary(reopen(ann)) == "open 2.40 2"
+    expect refusal(close(ann)) == "409 period_outdated"
+  })
+}
+
+test "staff can close a month as it's rated, and it shows how it was closed" {
+  with_server(() => {
+    ann = set_up_december()
+    correct(ann, "flat", flat_terms("0.12"))
+    add_december_caller(ann, "new", "New")
+    expect refusal(close(ann, "?as_rated=false")) == "409 period_outdated"
+    expect summary(close(ann, "?as_rated=true")) == "closed 2.52 2"
+
+    correct(ann, "flat", flat_terms("0.60"))
+    for query in ["", "?as_rated=true"] { expect summary(close(ann, query)) == "closed 2.52 2" }
+    expect summary(reopen(ann)) == "open 2.52 3"
+  })
+}
+
+test "as_rated is true or false, and nothing else" {
+  with_server(() => {
+    ann = set_up_december()
+    value = each("=maybe", "=", "", "=1", "=0", "=on", "=TRUE", "=true%20", "=false&as_rated=true")
+    expect close(ann, "?as_rated{value}").status() == 400
+    expect december(ann) == "open 2.40 0"
+  })
+}
+
+test "a month can't close during a re-rating, even as it's rated" {
+  with_server(() => {
+    ann = set_up_december()
+    correct(ann, "flat", flat_terms("0.12"))
+    execute("alter table statement add constraint jam check (account_id <> 'bob') not valid")
+    expect ann.post("/periods/2026-12/rerate", "").status() == 202
+    wait(5s)
+    expect december(ann) == "rerating 1.32 1"
+    for query in ["", "?as_rated=true"] {
+      expect refusal(close(ann, query)) == "409 period_rerating"
+    }
+
+    correct(ann, "flat", flat_terms("0.60"))
+    execute("alter table statement drop constraint jam")
+    await_rerating(ann, "2026-12")
+    expect december(ann) == "open 1.20 0"
+    expect summary(close(ann)) == "closed 1.20 0"
   })
 }
 
@@ -161,6 +208,7 @@ test "statements from before they were tracked are outdated, unless their month 
     ann = add_user("ann", "staff")
     _ = post_calls(ann, [record("late", "bob", "2026-12-10T13:00:00Z", 60)])
     expect december(ann) == "open 2.40 1"
+    expect refusal(close(ann)) == "409 period_outdated"
     rerate(ann)
     expect december(ann) == "open 2.40 0"
 

@@ -68,9 +68,17 @@ fn rerate(_: Staff<Text>, period: YearMonth) -> Accepted<PeriodView> {
   })
 }
 
-fn close(_: Staff<Text>, period: YearMonth) -> PeriodView {
+// A Bool in a query would also take 1 and the like.
+type TrueOrFalse = Text where it is "true" | "false", "must be true or false"
+data Closing is http.Query { as_rated: TrueOrFalse = "false" }
+
+fn close(_: Staff<Text>, period: YearMonth, closing: Closing) -> PeriodView {
+  claim before ledger.close(_, closed, as_rated) {
+    closed == period and as_rated == (closing.as_rated == "true")
+  }
+
   ledger.transaction(tx => {
-    ledger.close(edit tx, period)
+    ledger.close(edit tx, period, as_rated: closing.as_rated == "true")
     view(edit tx, period)
   })
 }

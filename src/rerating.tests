@@ -50,7 +50,7 @@ test "a correction reaches rated calls when their period is re-rated, and no oth
 test "a closed period isn't re-rated" {
   with_server(() => {
     ann = set_up_correction()
-    _ = ann.post("/periods/2027-01/close", "")
+    _ = ann.post("/periods/2027-01/close?as_rated=true", "")
     expect ann.post("/periods/2027-01/rerate", "").text_at("code") == "period_closed"
     wait(10s)
     expect totals() == before
@@ -60,7 +60,10 @@ test "a closed period isn't re-rated" {
 test "a job that runs late leaves a period alone, whether it's closed or open" {
   with_server(() => {
     (ann, is_closed) = (set_up_correction(), each(true, false))
-    if is_closed { _ = ann.post("/periods/2027-01/close", "") }
+    if is_closed {
+      expect ann.post("/periods/2027-01/close?as_rated=true", "").status() == 200
+    }
+
     key = StatementKey { period: time.YearMonth { year: 2027, month: 1 }, account_id: "acme" }
 
     with db.Pool = db.new_pool(), db.Db = test_db.of_scene() {
@@ -68,6 +71,7 @@ test "a job that runs late leaves a period alone, whether it's closed or open" {
     }
 
     expect totals() == before
+    expect ann.post("/periods/2027-01/reopen", "").int_at("outdated") == 2
   })
 }
 

@@ -74,6 +74,15 @@ def check_sheet(records, terms):
             == {f"'{account}": math.ceil(total * 100) for account, total in totals.items()})
 
 
+def is_refused_as_outdated(period):
+    try:
+        send("POST", f"/periods/{period}/close")
+    except urllib.error.HTTPError as refusal:
+        assert (refusal.code, json.load(refusal)["code"]) == (409, "period_outdated")
+        return True
+    return False
+
+
 def rerate(period):
     send("POST", f"/periods/{period}/rerate")
     wait_until(lambda: send("GET", f"/periods/{period}")["status"] == "open")
@@ -96,7 +105,8 @@ def bill_a_month():
 
     corrected = {**TERMS, "peak_price": 0.013, "increment_seconds": 7}
     send("PUT", "/plans/night/terms", corrected)
-    send("POST", "/periods/2027-01/reopen")
+    assert send("POST", "/periods/2027-01/reopen")["outdated"] == len(ACCOUNTS)
+    assert is_refused_as_outdated("2027-01")
     rerate("2027-01")
     check_sheet(records, corrected)
 
@@ -118,12 +128,14 @@ def correct_a_plan_during_a_rerating():
     send("PUT", "/plans/flat/terms", {**TERMS, "off_peak_price": 72}, PORTS[1])
     was_in_time = send("GET", "/periods/2027-03")["status"] == "rerating"
     wait_until(lambda: send("GET", "/periods/2027-03")["status"] == "open")
-    send("POST", "/periods/2027-03/close")
-    rows = csv.DictReader(io.StringIO(send("GET", "/periods/2027-03/sheet.csv")))
-    amounts = [row["amount_due"] for row in rows]
 
-    # On a busy machine the re-rating can end first, and the accounts still have to agree.
-    assert amounts == ["72.00" if was_in_time else amounts[0]] * len(accounts)
+    # On a busy machine the re-rating can end first, and then the month needs another.
+    if is_refused_as_outdated("2027-03"):
+        assert not was_in_time
+        rerate("2027-03")
+        send("POST", "/periods/2027-03/close")
+    rows = csv.DictReader(io.StringIO(send("GET", "/periods/2027-03/sheet.csv")))
+    assert [row["amount_due"] for row in rows] == ["72.00"] * len(accounts)
 
 
 def bill_the_largest_calls():
