@@ -1,6 +1,7 @@
 // Which statements are outdated, and what that means for closing their month.
 import keys
 import sql
+import tasks
 import server/db { Schema }
 import server/scenarios { Reply, TestClient, wait }
 import server/test_db
@@ -214,5 +215,68 @@ test "statements from before they were tracked are outdated, unless their month 
 
     expect summary(ann.post("/periods/2026-11/close", "")) == "closed 1.20 0"
     expect summary(ann.post("/periods/2026-11/reopen", "")) == "open 1.20 1"
+  })
+}
+
+// ## Requests at the same time
+fn raise_bobs_price(ann: TestClient, is_by_move: Bool) {
+  if is_by_move {
+    move_bob(ann, "2026-12", "dear")
+  } else {
+    correct(ann, "flat", flat_terms("2.40"))
+  }
+}
+
+test "a close that races a change of terms, a batch and a re-rating never has mixed prices" {
+  set_time_limit(5m)
+  with_server(() => {
+    (ann, is_by_move, delay) = (set_up_december(), each(false, true), each(0ms, 5s))
+    (closing, _, _) = simulate(only: [], () => {
+      tasks.all(
+        () => {
+          wait(delay)
+          close(ann)
+        },
+        () => {
+          raise_bobs_price(ann, is_by_move)
+          _ = post_calls(ann, [record("late", "bob", "2026-12-10T13:00:00Z", 60)])
+        },
+        () => ann.post("/periods/2026-12/rerate", ""),
+      )
+    })
+
+    if closing.status() != 200 {
+      expect refusal(closing) is "409 period_outdated" | "409 period_rerating"
+      await_rerating(ann, "2026-12")
+      rerate(ann)
+      expect summary(close(ann)) == if is_by_move { "closed 6.00 0" } else { "closed 7.20 0" }
+      return
+    }
+
+    // It closed before the change, or else with each call that it had by then at the new price.
+    (one_call, two_calls) = if is_by_move { ("3.60", "6.00") } else { ("4.80", "7.20") }
+    due = closing.json_at("amount_due")
+    expect if closing.int_at("calls") == 3 {
+      due == two_calls
+    } else {
+      due == "2.40" or due == one_call
+    }
+
+    expect december(ann) == "closed {due} 0"
+  })
+}
+
+test "a first call that races a change of terms is outdated just if it got the old price" {
+  set_time_limit(5m)
+  with_server(() => {
+    (ann, is_by_move, changer) = (set_up_december(), each(false, true), each(0..2))
+    _ = simulate(only: [], () => {
+      tasks.map_index(2, n => {
+        if n == changer { return raise_bobs_price(ann, is_by_move) }
+        _ = post_calls(ann, [record("first", "bob", "2027-01-05T12:00:00Z", 60)])
+      })
+    })
+
+    expect summary(ann.get("/periods/2027-01")) is "open 1.20 1" | "open 2.40 0"
   })
 }

@@ -138,6 +138,28 @@ def correct_a_plan_during_a_rerating():
     assert [row["amount_due"] for row in rows] == ["72.00"] * len(accounts)
 
 
+def correct_a_plan_during_a_batch():
+    """One server corrects a plan at various points in the other's batch of a month's first calls.
+    The month then closes just if they got the new price."""
+    accounts = [f"racer-{n}" for n in range(100)]
+    send("POST", "/plans", {"id": "raced", "terms": {**TERMS, "off_peak_price": 1}})
+    for account in accounts:
+        send("POST", "/accounts", {"id": account, "name": account, "plan_id": "raced"})
+
+    for old_price in range(1, 21):
+        period, new_price = f"{2030 + old_price}-01", old_price + 1
+        with ThreadPoolExecutor(1) as pool:
+            batch = pool.submit(send, "POST", "/calls", {"records": [
+                {"id": f"{account}-{period}", "account_id": account, "duration_seconds": 60,
+                 "started_at": f"{period}-10T12:00:00Z"} for account in accounts]})
+            time.sleep((old_price - 1) / 1000)
+            send("PUT", "/plans/raced/terms", {**TERMS, "off_peak_price": new_price}, PORTS[1])
+        assert batch.result()["rated"] == len(accounts)
+
+        price = old_price if is_refused_as_outdated(period) else new_price
+        assert send("GET", f"/periods/{period}")["amount_due"] == price * len(accounts)
+
+
 def bill_the_largest_calls():
     """The longest ids and calls, under the most windows, and more calls than a re-rating's page."""
     account = "a" * 128
@@ -166,6 +188,7 @@ try:
     wait_until(lambda: all(is_up(port) for port in PORTS))
     bill_a_month()
     correct_a_plan_during_a_rerating()
+    correct_a_plan_during_a_batch()
     bill_the_largest_calls()
 finally:
     for server in servers:
