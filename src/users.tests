@@ -37,6 +37,7 @@ test "finance may read everything and write nothing, and a stranger may do neith
         "/plans", "/plans/night", "/accounts", "/accounts/acme", "/accounts/acme/plan-changes",
         "/calls/a", "/periods/2027-01", "/periods/2027-01/sheet.csv", "/periods/2027-01/statements",
         "/periods/2027-01/statements/acme", "/periods/2027-01/statements/acme/calls",
+        "/periods/2027-01/plain.csv",
       ] {
         expect client.get(path).status() == read_status
       }

@@ -30,7 +30,7 @@ def send(method, path, body=None, port=PORTS[0]):
         data=None if body is None else json.dumps(body).encode(),
         headers={"authorization": f"Bearer {TOKEN}", "content-type": "application/json"})
     with urllib.request.urlopen(request, timeout=120) as reply:
-        text = reply.read().decode("utf-8-sig")
+        text = reply.read().decode("utf-8-sig" if path.endswith("sheet.csv") else "utf-8")
     return text if path.endswith(".csv") else json.loads(text)
 
 
@@ -46,6 +46,10 @@ def is_up(port):
         return send("GET", "/plans", port=port) is not None
     except urllib.error.URLError:
         return False
+
+
+def name_of(account):
+    return f'="{account}",\r\n Zoë '
 
 
 def record(n):
@@ -72,6 +76,10 @@ def check_sheet(records, terms):
     rows = csv.DictReader(io.StringIO(send("GET", "/periods/2027-01/sheet.csv")))
     assert ({row["account_id"]: Fraction(row["amount_due"]) * 100 for row in rows}
             == {f"'{account}": math.ceil(total * 100) for account, total in totals.items()})
+    rows = csv.DictReader(io.StringIO(send("GET", "/periods/2027-01/plain.csv")))
+    assert ({row["account_id"]: (row["name"], Fraction(row["amount_due"]) * 100) for row in rows}
+            == {account: (name_of(account), math.ceil(total * 100))
+                for account, total in totals.items()})
 
 
 def is_refused_as_outdated(period):
@@ -91,7 +99,7 @@ def rerate(period):
 def bill_a_month():
     send("POST", "/plans", {"id": "night", "terms": TERMS})
     for account in ACCOUNTS:
-        send("POST", "/accounts", {"id": account, "name": account, "plan_id": "night"})
+        send("POST", "/accounts", {"id": account, "name": name_of(account), "plan_id": "night"})
 
     # Each batch goes to both servers at once.
     records = [record(n) for n in range(10_000)]
