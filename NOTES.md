@@ -67,4 +67,4 @@
   So has an id or a name that a spreadsheet would run, or alter as a number. A name such as "May 5"
   hasn't, and may be shown as a date.
 - The plain download has the sheet's header, rows, order and figures, and marks nothing. It's UTF-8
-  with no byte order mark, and a cell is only quoted where CSV needs that.
+  with no byte order mark. A cell is only quoted where CSV needs that, or if it starts with U+FEFF.

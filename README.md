@@ -3,7 +3,8 @@
 An HTTP service, written in Stet, that prices call detail records and keeps its data in Postgres 14
 or later. Staff define plans and post batches of calls. Each call is split at its plan's peak
 windows and added to its account's *statement* for the month. Staff can re-rate a month and close
-it, and finance then downloads it as a sheet. NOTES.md has the decisions that the spec left open.
+it, and finance then downloads it as a sheet, or invoicing as plain CSV. NOTES.md has the decisions
+that the spec left open.
 
 ## Running it
 
@@ -12,6 +13,10 @@ it, and finance then downloads it as a sheet. NOTES.md has the decisions that th
 
 To deploy it, build it with `stet release`, and set ADMIN_TOKEN and DATABASE_URL, and if need be
 HOST, PORT and HOSTS (the names that it answers to). Several copies can share a database.
+
+When you upgrade from a build that has no `outdated`, stop all of its copies first, since they'd
+change terms unnoticed. It won't start again afterward. Its statements count as outdated, so each
+open month needs a re-rating, or `as_rated`, before it closes.
 
 In another shell with the same ADMIN_TOKEN, bill a month:
 
@@ -42,18 +47,38 @@ only the admin may use `/users`. A list takes `limit` and `after`, and returns `
 | `GET /accounts/:id/plan-changes` | Lists those moves |
 | `POST /calls` | Rates up to 1,000 `records`. Counts those `rated` and the `duplicates`, and lists those `refused` |
 | `GET /calls/:id` | Shows a call's pieces, prices and charge |
-| `GET /periods/:period` | Shows a month's sums, and whether it's `open`, `rerating` or `closed` |
+| `GET /periods/:period` | Shows a month's sums, how many statements are `outdated`, and whether it's `open`, `rerating` or `closed` |
 | `GET /periods/:period/statements` | Lists each account's total. Add `/:account_id` for one, and then `/calls` for its calls |
 | `POST /periods/:period/rerate` | Starts re-rating an open month. It's done when the month is `open` again |
-| `POST /periods/:period/close`, `/reopen` | Closes a month, or opens it again |
-| `GET /periods/:period/sheet.csv` | Downloads a closed month, with a row for each account that has calls |
+| `POST /periods/:period/close`, `/reopen` | Closes a month, or opens it again. `/close?as_rated=true` keeps outdated charges |
+| `GET /periods/:period/sheet.csv` | Downloads a closed month for people, with a row for each account that has calls |
+| `GET /periods/:period/plain.csv` | Downloads the same rows for programs |
 
 **Read each batch's `refused`,** since the reply is 200 even if it has some. A record's `reason` is
 `unknown_account`, `period_closed`, or `conflict` if its id was already rated with other details.
 
+**Re-rate a month before you close it, if its terms have changed.** A correction or a move that
+changes an account's terms for a month makes that statement *outdated* until it's re-rated, and
+closing then gets 409 `period_outdated`. To keep the old prices on purpose, close with
+`as_rated=true`. A closed month shows the `outdated` that it closed with.
+
+**Open `sheet.csv` in a spreadsheet, and give `plain.csv` to a program,** such as invoicing. The
+sheet puts a `'` before some ids and names, as in `'acme-1`, and the plain one has each exactly as
+it was given. **Don't open `plain.csv` in a spreadsheet,** which would turn 007 into 7, and run a
+name that starts with `=` as a formula.
+
 **Amounts are exact in ticks,** of which a cent has 600,000, because a second's share of a price is
 seldom a finite decimal. `charge_ticks` add up to `total_ticks`. `charge` and `total` are those to
 six places, for reading, so their last digits may not add up. `amount_due` is what to invoice.
+
+## Limits
+- A wrong record can't be put right. A start in the future is accepted, so a call dated 2072 in
+  place of 2027 is billed in 2072, and the corrected record is a `conflict`.
+- An account's time zone can't be put right either.
+- An account's calls have no limit. But re-rating about 450,000 of them in one month holds up every
+  account's batches for their whole two minutes, after which they get 503 and have to be sent again.
+- Closing a month by hand in SQL isn't supported.
+- A write that's already waiting may still finish after its user is removed.
 
 ## What's proved, and what's tested
 The numbers are those of the rules in NOTES.md. A proof can't see what a SQL statement does, so each
@@ -92,7 +117,8 @@ The lookups, and saving the rows, are only tested.
 - Apart from the library's own, only the functions that src/main lists write to the database.
 - Posting, re-rating, closing, reopening, correcting a plan and changing an account's plan each ask
   for the ledger's lock before they read the ledger. A period is only closed once a query has found
-  no re-rating of it under way (7). That the lock and that query work is only tested.
+  no re-rating of it under way (7) and, unless the request has `as_rated=true`, another has counted
+  no outdated statement (8). That the lock and those queries work is only tested.
 - Each of those lines up for the lock before it takes a database connection. That other requests
   are served meanwhile is only tested.
 - Every route but /healthz needs a token, and every route that writes, outside /users, needs staff.
@@ -105,14 +131,15 @@ The lookups, and saving the rows, are only tested.
   never change (4, 6).
 - No statement or call of a closed period is added, changed or deleted (7).
 
-Postgres doesn't check that a re-rating has ended before its period closes, so close one by the
-route and never by SQL.
+Postgres doesn't check for a re-rating or for outdated statements before a period closes, so close
+one by the route and never by SQL.
 
 **Only tested:** that a re-rating misses no call, and ends at the newest terms if a plan changes
-while it's under way (6, 7); that repeats don't pile up its work; the replies and the sheet; requests
-that race; and crashes and lost replies.
+while it's under way (6, 7); that repeats don't pile up its work; which statements are outdated, and
+that re-rating any other would change nothing (8); that the plain download reads back exactly (9);
+the replies and the sheet; requests that race; and crashes and lost replies.
 src/ledger.tests compares the server with a plain list of calls, on generated actions.
-test/full_month.py bills a month on two real servers, and checks the sheet in exact fractions.
+test/full_month.py bills a month on two real servers, and checks both downloads in exact fractions.
 
 ## The code
 The rules are plain functions in src/money, windows, rating, local_time, statement and batch.
