@@ -2,7 +2,8 @@
 
 ## Open questions about the spec
 - **Do the same windows in another order make different terms?** Yes, since "any difference in the
-  terms counts". It asks for a re-rating that changes nothing. The other reading ignores the order.
+  terms counts", and so do destinations or prefixes in another order. It asks for a re-rating that
+  changes nothing. The other reading ignores the order.
 - **Should a new release's time zone rules outdate a statement?** They don't, since they aren't
   terms. If a release changes a zone's offsets in a month that has calls, re-rate that month.
 
@@ -20,6 +21,10 @@
 8. Unless staff ask for `as_rated`, a month only closes when re-rating it would change no charge and
    no amount due, whatever requests arrive at the same time.
 9. Reading the plain download as CSV gives back every id and name exactly, with the sheet's figures.
+10. A call is priced by the longest prefix that matches its number, whatever order the plan lists
+    them in.
+11. A statement's destinations add up exactly to its calls, billed seconds and `total_ticks`.
+12. A call with no destination costs exactly what it would under a plan that has none.
 
 ## Other rules
 - The seconds that rounding up adds go in the call's last piece, so a call that ends just before a
@@ -37,9 +42,20 @@
   can't be changed.
 - A start needs an offset, and may be in the future. Its fraction of a second is ignored in rating.
 - A record's id is unique across all accounts and periods, for ever. A rated call can't be edited or
-  deleted.
+  deleted. Its number is one of its details, so another, or one added or dropped, is a `conflict`.
 - A malformed record fails its whole batch with 400. Otherwise a batch's good records are all saved
   together, and one that was refused can be posted again.
+- A call with a destination takes its prices, minimum and increment, and is split at the plan's
+  windows. A minimum or an increment that the destination leaves out is the plan's own.
+- A connection fee is paid once, unrounded. A call of zero seconds pays none, even if it's billed a
+  minimum. A call's `destination` and `connection_fee` change only when it's re-rated.
+- Destinations are part of a plan's terms. A fee of 0 is the same as none. A minimum or an increment
+  that's given isn't the same as one that's left out, even if it equals the plan's.
+- A null `destinations`, or a destination's null minimum or increment, is the same as leaving it
+  out. A null `connection_fee` gets 400, as a null price does.
+- A statement's destinations are in the order of their ids' bytes, so `Z` comes before `a`.
+- Calls from before numbers were kept have no number, destination or fee, and plans from then have
+  no destinations. That outdates nothing.
 - Correcting a plan, or changing an account's, affects new calls at once. Rated calls, and a
   statement's rounding rule, change only when their period is re-rated. Closing doesn't re-rate.
 - A plan has no history, so re-rating an old period uses its terms of today. To change prices from a
