@@ -1,7 +1,7 @@
 import keys
 import tasks
 import server/scenarios
-import ./scene { post_calls, record, set_up, test_keys, totals, with_server }
+import ./scene { call_to, post_calls, record, set_up, test_keys, totals, with_number, with_server }
 
 with scenarios, Keys, keys.KeyChecks = test_keys()
 
@@ -71,6 +71,45 @@ test "a malformed record refuses its whole batch" {
     }
 
     expect post_calls(ann, []).int_at("rated") == 0 and totals().is_empty()
+  })
+}
+
+test "a call's number is shown as it was written, and is one of its record's details" {
+  with_server(() => {
+    (ann, c1, c6) = (set_up(), call_to("c1", "+442071234567"), call_to("c6", none))
+    expect post_calls(ann, [c1, c6]).int_at("rated") == 2
+    expect ann.get("/calls/c1").text_at("called_number") == "+442071234567"
+    expect ann.get("/calls/c6").json_at("called_number") == "null"
+    expect post_calls(ann, [c1, c6, with_number(c6, "null")]).int_at("duplicates") == 3
+
+    for other in [
+      call_to("c1", "+442071234568"),
+      call_to("c1", "00442071234567"),
+      call_to("c1", none),
+      call_to("c6", "112"),
+    ] {
+      expect post_calls(ann, [other]).text_at("refused.0.reason") == "conflict"
+    }
+
+    expect totals() == ["2026-12 acme 2 0.18"]
+  })
+}
+
+test "a number is 1 to 20 digits, with or without a plus" {
+  with_server(() => {
+    (ann, longest) = (set_up(), "12345678901234567890")
+    for bad in ["+44 20", "+", "", "{longest}1", "+{longest}1", "++44", "44+", "-1", "٤٤", "1\n"] {
+      expect post_calls(ann, [call_to("a", "112"), call_to("b", bad)]).status() == 400
+    }
+
+    for bad in ["112", "false", `["112"]`] {
+      expect post_calls(ann, [with_number(call_to("a", none), bad)]).status() == 400
+    }
+
+    expect totals().is_empty()
+    for at, good in ["0", "+0", longest, "+{longest}"] {
+      expect post_calls(ann, [call_to("{at}", good)]).int_at("rated") == 1
+    }
   })
 }
 

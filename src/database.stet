@@ -189,5 +189,11 @@ pub Migrations is db.Schema {
       "add_closed_period_outdated",
       "alter table closed_period add column outdated bigint not null default 0",
     ),
+    db.step("add_called_number", "alter table rated_call add column called_number text"),
+    db_rules.on_update(
+      "call_keeps_its_number",
+      "rated_call",
+      "new.called_number is not distinct from old.called_number",
+    ),
   ]
 }

@@ -5,7 +5,7 @@ import sql
 import server/scenarios
 import server/test_db
 import ./money { Rounding }
-import ./scene { post_account, post_calls, record, set_up, test_keys, totals, with_server }
+import ./scene { call_to, post_account, post_calls, record, set_up, test_keys, totals, with_server }
 
 with scenarios, Keys, keys.KeyChecks = test_keys()
 
@@ -92,6 +92,17 @@ test "the database keeps each rated call's record" {
       "update rated_call set account_id = 'berlin'",
       "delete from statement where account_id = 'acme'",
     ]) == kept
+  })
+}
+
+test "the database keeps each call's number, or its lack of one" {
+  with_server(() => {
+    _ = post_calls(set_up(), [call_to("a", "112"), call_to("b", none)])
+    changes: List<(Text, Text?)> = [("a", "999"), ("a", none), ("b", "112")]
+    for (id, number) in changes {
+      expect broken_rule(["update rated_call set called_number = {number} where id = {id}"])
+        == "call_keeps_its_number"
+    }
   })
 }
 

@@ -303,7 +303,8 @@ pub fn post(edit tx: Tx, records: [Record]) -> List<Outcome> {
 fn already_rated(edit tx: Tx, records: [Record]) -> Map<Text, Record> {
   ids = records.map(record => copy record.id)
   found = tx.all<Record>("""
-    select id, account_id, started_at, duration_seconds from {calls()} where id = any({ids})
+    select id, account_id, called_number, started_at, duration_seconds
+    from {calls()} where id = any({ids})
     """)
   Map.of(found, record => (record.id, record))
 }

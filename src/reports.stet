@@ -10,6 +10,7 @@ import server/verbs { Verbs }
 import ./ids { Id }
 import ./ledger
 import ./money { Cents, Micros, Rounding }
+import ./numbers { CalledNumber }
 import ./paging { Paging }
 import ./statement { RatedCall, Totals }
 import ./windows { Piece }
@@ -64,10 +65,11 @@ fn show_statement(_: SignedIn<Text>, period: YearMonth, account_id: Id) -> State
 // ## Calls
 data CallRow is Row { id: Id, period: YearMonth, account_id: Id, call: RatedCall }
 
-data CallView is Json {
+data CallView {
   id: Id,
   period: YearMonth,
   account_id: Id,
+  called_number: CalledNumber?,
   started_at: Moment,
   duration_seconds: Int,
   billed_seconds: Int,
@@ -78,11 +80,14 @@ data CallView is Json {
   charge_ticks: QuotedInt,
 }
 
+CallView is Json { writes_null = true }
+
 fn CallRow.view(self) -> CallView {
   CallView {
     id: @id,
     period: @period,
     account_id: @account_id,
+    called_number: @call.called_number,
     started_at: @call.started_at,
     duration_seconds: @call.duration_seconds,
     billed_seconds: @call.billed_seconds,

@@ -86,6 +86,17 @@ pub fn record(id: Str, account_id: Str, started_at: Str, seconds: Int) -> Text {
     .finish()
 }
 
+// Adds a `called_number`, which is any JSON, to a record.
+pub fn with_number(plain: Str, number: Str) -> Text {
+  "{plain.trim_suffix("}")},\"called_number\":{number}}"
+}
+
+// A call of acme's on 10 December 2026.
+pub fn call_to(id: Str, number: Str?, seconds: Int = 70, time: Str = "12:00:00") -> Text {
+  plain = record(id, "acme", "2026-12-10T{time}Z", seconds)
+  with_number(plain, json.quote(number else return plain))
+}
+
 pub fn post_calls(client: TestClient, records: [Text]) -> Reply {
   client.post("/calls", "\{\"records\":[{records.join(",")}]}")
 }

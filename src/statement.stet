@@ -9,6 +9,7 @@ import zone { Zone }
 import ./ids { Id }
 import ./local_time { CallStart }
 import ./money { Cents, PricePerMinute, Rounding, Ticks }
+import ./numbers { CalledNumber }
 import ./rating { CallSeconds, Terms }
 import ./windows { Band, Piece }
 
@@ -17,7 +18,14 @@ pub StatementKey is Json { is_saved = true }
 pub StatementKey is Row
 
 // A call detail record, as it's posted.
-pub data Record { id: Id, account_id: Id, started_at: CallStart, duration_seconds: CallSeconds }
+pub data Record {
+  id: Id,
+  account_id: Id,
+  called_number: CalledNumber? = none,
+  started_at: CallStart,
+  duration_seconds: CallSeconds,
+}
+
 pub Record is Json
 pub Record is Row
 
@@ -25,6 +33,7 @@ pub Record is Row
 pub data Tariff { plan_id: Text, terms: Terms, local: Zone }
 
 pub data RatedCall {
+  called_number: CalledNumber?,
   started_at: CallStart,
   duration_seconds: CallSeconds,
   billed_seconds: Int,
@@ -52,9 +61,15 @@ pub Totals is Row
 
 pub fn Totals.is_consistent(self) -> Bool { @amount_due == money.to_cents(@total_ticks, @rounding) }
 
-fn Tariff.rate(self, started_at: CallStart, duration_seconds: CallSeconds) -> RatedCall {
+fn Tariff.rate(
+  self,
+  called_number: CalledNumber?,
+  started_at: CallStart,
+  duration_seconds: CallSeconds,
+) -> RatedCall {
   claim terminates
   claim never panics
+  claim result.called_number == called_number
   claim result.started_at == started_at and result.duration_seconds == duration_seconds
   spec expected = rating.rate(@terms, local_time.timeline(@local, started_at, duration_seconds))
   claim result.billed_seconds == expected.billed_seconds and result.pieces.value == expected.pieces
@@ -88,6 +103,7 @@ fn Tariff.rate(self, started_at: CallStart, duration_seconds: CallSeconds) -> Ra
   )
   rated = rating.rate(@terms, call)
   RatedCall {
+    called_number,
     started_at,
     duration_seconds,
     billed_seconds: rated.billed_seconds,
@@ -153,7 +169,7 @@ pub fn Entry.post(edit self, tariff: Tariff, record: Record) {
   claim if (old @call) is not none { succeeds and identical(self, old self) }
 
   // A new call is only refused if the total can't hold it, and then nothing changes.
-  spec expected = tariff.rate(record.started_at, record.duration_seconds)
+  spec expected = tariff.rate(record.called_number, record.started_at, record.duration_seconds)
   claim if (old @call) is none { succeeds == (old self).has_room_for(expected) }
   claim if fails { identical(self, old self) }
   claim if (old @call) is none and succeeds { @call == some(expected) }
@@ -165,7 +181,7 @@ pub fn Entry.post(edit self, tariff: Tariff, record: Record) {
   }
 
   if @call is not none { return }
-  call = tariff.rate(record.started_at, record.duration_seconds)
+  call = tariff.rate(record.called_number, record.started_at, record.duration_seconds)
   @put(call, @totals?.rounding else tariff.terms.rounding)
 }
 
@@ -178,14 +194,19 @@ pub fn Entry.rerate(edit self, tariff: Tariff) {
   // What the call costs owes nothing to how it was rated before.
   claim if succeeds {
     (old @call) is some(was)
-      and @call == some(tariff.rate(was.started_at, was.duration_seconds))
+      and @call == some(tariff.rate(was.called_number, was.started_at, was.duration_seconds))
       and @totals?.rounding == some(tariff.terms.rounding)
   }
 
   claim if (old @call) is some(was) {
-    succeeds == (old self).has_room_for(tariff.rate(was.started_at, was.duration_seconds))
+    succeeds == (old self).has_room_for(
+      tariff.rate(was.called_number, was.started_at, was.duration_seconds)
+    )
   }
 
   earlier = @call else panic("a rated call is never deleted")
-  @put(tariff.rate(earlier.started_at, earlier.duration_seconds), tariff.terms.rounding)
+  @put(
+    tariff.rate(earlier.called_number, earlier.started_at, earlier.duration_seconds),
+    tariff.terms.rounding,
+  )
 }
