@@ -195,5 +195,12 @@ pub Migrations is db.Schema {
       "rated_call",
       "new.called_number is not distinct from old.called_number",
     ),
+
+    // These can be large, so they aren't in `terms`, which is read for each account in a batch. An
+    // older build would ignore them, and a call's number, so it mustn't start.
+    db.step(
+      "add_plan_destinations",
+      "alter table plan add column destinations jsonb not null default '[]'",
+    ).block_rollback(),
   ]
 }

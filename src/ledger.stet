@@ -12,6 +12,7 @@ import server/row
 import server/slots
 import server/tables
 import ./batch { Outcome, Posting }
+import ./destinations { Destinations }
 import ./ids { Id }
 import ./rating { Terms }
 import ./statement { Entry, Record, StatementKey }
@@ -217,15 +218,31 @@ pub fn rerate(edit tx: Tx, key: StatementKey) {
 data CallId is Row { id: Id }
 
 // ## Changing what calls are rated by
-// Calls that are already rated keep their charges until their period is re-rated.
-pub fn correct_plan(edit tx: Tx, plan_id: Id, terms: Terms) {
+data SavedTerms is Row { terms: json.AsText<Terms>, destinations: json.AsText<Destinations> }
+
+fn saved_terms(edit tx: Tx, plan_id: Str) -> SavedTerms {
+  error.found(tx.one<SavedTerms>("select terms, destinations from plan where id = {plan_id}"))
+}
+
+// Calls that are already rated keep their charges until their period is re-rated. `given` is none
+// if the request left the destinations out.
+pub fn correct_plan(edit tx: Tx, plan_id: Id, terms: Terms, given: Destinations?) {
   claim before Db.tx_read { take_turn returned _ }
 
   take_turn(edit tx)
-  earlier = error.found(tx.one<json.AsText<Terms>>("select terms from plan where id = {plan_id}"))
-  if terms != earlier.value {
+  earlier = saved_terms(edit tx, plan_id)
+
+  // A script that doesn't know about destinations mustn't wipe them.
+  if not earlier.destinations.value.is_empty() {
+    _ = error.check_field("destinations", given, "is needed, since the plan has some")
+  }
+
+  listed: Destinations = given else []
+  if terms != earlier.terms.value or listed != earlier.destinations.value {
     tx.must_change("""
-      update plan set terms = {json.AsText(terms)}, revision = revision + 1 where id = {plan_id}
+      update plan
+      set terms = {json.AsText(terms)}, destinations = {json.AsText(listed)}, revision = revision + 1
+      where id = {plan_id}
       """)
   }
 
@@ -248,13 +265,18 @@ pub fn change_plan(edit tx: Tx, account_id: Id, first_period: YearMonth, plan_id
     """)
   later = tariffs.load(edit tx, [account_id])
 
+  // Every month that the move affects had the same plan as its first, so one comparison does.
+  replaced = earlier.tariff(account_id, first_period).plan_id
+  has_same_terms = saved_terms(edit tx, replaced) == saved_terms(edit tx, plan_id)
+
   // A statement whose terms are the same stays up to date, under the plan that it now has.
   unchanged = tx.all<StatementKey>("""
     select period, account_id from {up_to_date()} where account_id = {account_id}
     """)
     .filter(
-      key => earlier.tariff(account_id, key.period).terms
-        == later.tariff(account_id, key.period).terms
+      key => has_same_terms
+        or earlier.tariff(account_id, key.period).plan_id
+          == later.tariff(account_id, key.period).plan_id
     )
   tx.execute("delete from {RatedBy.rows()} where account_id = {account_id}")
   mark_up_to_date(edit tx, unchanged, later)

@@ -9,6 +9,7 @@ import sql { Row }
 pub type Micros = Decimal(6)
 pub type Cents = Decimal(2)
 pub type PricePerMinute = Micros where 0 <= it <= 1000
+pub type Fee = Micros where 0 <= it <= 1000
 pub type Ticks = Int where it >= 0
 
 const ticks_per_micro = 60

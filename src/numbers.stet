@@ -7,3 +7,6 @@ fn is_number(text: Str) -> Bool {
 
 pub type CalledNumber = Text
   where is_number(it), "must be 1 to 20 digits, with or without a + before them"
+
+pub type Prefix = Text
+  where it == "+" or is_number(it), "must be a +, or 1 to 20 digits with or without one before them"

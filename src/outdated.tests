@@ -9,7 +9,8 @@ import ./database
 import ./main
 import ./scene {
   add_december_caller, add_user, await_rerating, execute, flat_terms, post_calls, post_plan, record,
-  set_up_december, test_keys, with_server,
+  set_up_december, set_up_world, call_to, test_keys, with_destinations, with_server, world,
+  world_destinations, world_terms,
 }
 
 with scenarios, Keys, keys.KeyChecks = test_keys()
@@ -188,6 +189,41 @@ test "a month can't close during a re-rating, even as it's rated" {
     await_rerating(ann, "2026-12")
     expect december(ann) == "open 1.20 0"
     expect summary(close(ann)) == "closed 1.20 0"
+  })
+}
+
+// Gives acme a call under the plan "world", and then these terms. Returns how many are outdated.
+fn outdated_by(terms: Str, is_by_move: Bool) -> Int {
+  ann = set_up_world()
+  _ = post_calls(ann, [call_to("c6", none)])
+  if is_by_move {
+    expect post_plan(ann, "other", terms).status() == 201
+    expect ann.put("/accounts/acme/plan-changes/2026-11", `{"plan_id":"other"}`).status() == 200
+  } else {
+    correct(ann, "world", terms)
+  }
+
+  ann.get("/periods/2026-12").int_at("outdated")
+}
+
+test "any difference in the destinations counts, even in their order" {
+  with_server(() => {
+    terms = each(
+      world.replace(`"uk"`, `"gb"`),
+      world.replace("0.05", "0.050001"),
+      world.replace("0.18", `0.18, "minimum_seconds":60`),
+      world.replace(`"112","0800"`, `"0800","112"`),
+      with_destinations(world_terms, world_destinations.reversed()),
+      with_destinations(world_terms, []),
+    )
+    expect outdated_by(terms, is_by_move: each(false, true)) == 1
+  })
+}
+
+test "the same destinations outdate nothing, however they're written" {
+  with_server(() => {
+    terms = world.replace("0.18", `0.180, "minimum_seconds":null, "connection_fee":0`)
+    expect outdated_by(terms, is_by_move: each(false, true)) == 0
   })
 }
 

@@ -1,6 +1,9 @@
 import keys
 import server/scenarios
-import ./scene { post_plan, add_user, night_terms, test_keys, with_server }
+import ./scene {
+  post_plan, add_user, night_terms, set_up_world, test_keys, with_destinations, with_server, world,
+  world_terms,
+}
 
 with scenarios, Keys, keys.KeyChecks = test_keys()
 
@@ -32,11 +35,104 @@ test "terms that make no sense are refused" {
       (`"increment_seconds":30`, `"increment_seconds":0`),
       (`"minimum_seconds":60`, `"minimum_seconds":-1`),
       ("half_up", "sideways"),
+      (`"rounding"`, `"destination":[], "rounding"`),
     ] {
       expect post_plan(ann, "night", night_terms.replace(good, bad)).status() == 400
     }
 
     for id in ["", "..", "a/b"] { expect post_plan(ann, id, night_terms).status() == 400 }
     expect ann.get("/plans").int_at("items.size") == 0
+  })
+}
+
+// ## Destinations
+test "a plan shows its destinations, and what it shows can be sent back" {
+  with_server(() => {
+    ann = set_up_world()
+    shown = ann.get("/plans/world")
+    expect shown.json_at("terms.destinations.3")
+      == `{"id":"free","prefixes":["112","0800"],"peak_price":0.000000,"off_peak_price":0.000000,`
+        + `"connection_fee":0.000000}`
+    expect shown.int_at("terms.destinations.2.minimum_seconds") == 0
+    expect ann.get("/plans").json_at("items.0.terms") == shown.json_at("terms")
+    expect ann.put("/plans/world/terms", shown.json_at("terms")).body == shown.body
+    expect post_plan(ann, "night", night_terms).json_at("terms.destinations") == "[]"
+  })
+}
+
+test "a correction only removes a plan's destinations if it says so" {
+  with_server(() => {
+    ann = set_up_world()
+    before = ann.get("/plans/world").body
+    for silent in [night_terms, with_destinations(night_terms, []).replace("[]", "null")] {
+      expect ann.put("/plans/world/terms", silent).status() == 400
+      expect ann.get("/plans/world").body == before
+    }
+
+    for terms in [with_destinations(night_terms, []), copy world_terms] {
+      expect ann.put("/plans/world/terms", terms).json_at("terms.destinations") == "[]"
+      expect ann.get("/plans/world").json_at("terms.destinations") == "[]"
+    }
+  })
+}
+
+// Terms with this many destinations, among which this many prefixes of 20 digits are shared out.
+fn large_terms(count: Size, prefixes: Size) -> Text {
+  with_destinations(world_terms, List.filled_by(count, n => {
+    var own = List<Text>()
+    for at in 0..prefixes {
+      if at % count == n { own.push("+{at.zero_pad(20)}") }
+    }
+
+    "\{\"id\":\"{n.zero_pad(128)}\",\"prefixes\":{json.encode(own)},\"peak_price\":1,\"off_peak_price\":1}"
+  }))
+}
+
+test "destinations that make no sense, or are too many, are refused and change nothing" {
+  with_server(() => {
+    ann = set_up_world()
+    before = ann.get("/plans").body
+    faults: List<(Text, Text)> = [
+      (`"112"`, `"+44"`),
+      (`"+44"`, `"+44","+44"`),
+      (`"free"`, `"uk"`),
+      (`"free"`, `"a/b"`),
+      (`["+44"]`, "[]"),
+      (`"prefixes":["+44"],`, ""),
+      (`"+44"`, `""`),
+      (`"+44"`, `"++"`),
+      (`"+44"`, `"+44 7"`),
+      (`"+44"`, `"+123456789012345678901"`),
+      (`"peak_price":0.30,`, ""),
+      ("0.30", "1000.01"),
+      ("0.18", "-0.18"),
+      (`"minimum_seconds":0`, `"minimum_seconds":86401`),
+      (`"increment_seconds":1`, `"increment_seconds":0`),
+      ("0.05", "-0.05"),
+      ("0.05", "1000.01"),
+      ("0.05", "0.0000001"),
+      ("0.05", "null"),
+      ("connection_fee", "fee"),
+    ]
+    too_large = [large_terms(501, 501), large_terms(500, 5001), large_terms(1, 5001)]
+    for terms in faults.map(((good, bad)) => world.replace(good, bad)) + too_large {
+      expect post_plan(ann, "other", terms).status() == 400
+      expect ann.put("/plans/world/terms", terms).status() == 400
+    }
+
+    expect ann.get("/plans").body == before
+  })
+}
+
+test "a plan can have 500 destinations and 5,000 prefixes" {
+  with_server(() => {
+    (ann, terms) = (set_up_world(), large_terms(500, 5000))
+    expect post_plan(ann, "other", terms).status() == 201
+    expect ann.put("/plans/world/terms", terms).status() == 200
+    for id in ["other", "world"] {
+      shown = ann.get("/plans/{id}")
+      expect shown.int_at("terms.destinations.size") == 500
+      expect shown.text_at("terms.destinations.499.prefixes.9") == "+00000000000000004999"
+    }
   })
 }

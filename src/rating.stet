@@ -8,6 +8,7 @@ pub type Minimum = Int where 0 <= it <= seconds_per_day
 pub type Increment = Int where 1 <= it <= seconds_per_day
 pub type PeakWindows = List<Window> where it.size <= 12, "can have at most 12 windows"
 
+// A plan's own terms, which are all but its destinations.
 pub data Terms {
   peak_price: PricePerMinute,
   off_peak_price: PricePerMinute,

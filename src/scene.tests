@@ -77,6 +77,36 @@ pub fn add_december_caller(client: TestClient, id: Str, name: Str) {
   expect post_calls(client, [record(id, id, "2026-12-10T12:00:00Z", 60)]).int_at("rated") == 1
 }
 
+// Adds `destinations`, each of which is JSON, to some terms.
+pub fn with_destinations(terms: Str, listed: [Text]) -> Text {
+  "{terms.trim_suffix("}")},\"destinations\":[{listed.join(",")}]}"
+}
+
+pub const world_terms: Str = """
+  \{"peak_price":0.12, "off_peak_price":0.06, "peak_windows":[\{"from":"08:00","until":"18:00"}],
+  "minimum_seconds":60, "increment_seconds":30, "rounding":"half_up"}
+  """
+
+pub const world_destinations: List<Text> = [
+  `{"id":"abroad", "prefixes":["+"], "peak_price":2.40, "off_peak_price":2.40, "increment_seconds":60}`,
+  `{"id":"uk", "prefixes":["+44"], "peak_price":0.30, "off_peak_price":0.18}`,
+  """
+    \{"id":"uk-mobile", "prefixes":["+447"], "peak_price":0.90, "off_peak_price":0.60,
+    "minimum_seconds":0, "increment_seconds":1, "connection_fee":0.05}
+    """,
+  `{"id":"free", "prefixes":["112","0800"], "peak_price":0, "off_peak_price":0}`,
+]
+
+pub const world: Text = with_destinations(world_terms, world_destinations)
+
+// Adds the plan "world", and the account "acme" on it. Returns a member of staff.
+pub fn set_up_world(terms: Str = world) -> TestClient {
+  ann = add_user("ann", "staff")
+  expect post_plan(ann, "world", terms).status() == 201
+  expect post_account(ann, "acme", "world").status() == 201
+  ann
+}
+
 pub fn record(id: Str, account_id: Str, started_at: Str, seconds: Int) -> Text {
   json.object()
     .text("id", id)
