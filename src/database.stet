@@ -202,5 +202,29 @@ pub Migrations is db.Schema {
       "add_plan_destinations",
       "alter table plan add column destinations jsonb not null default '[]'",
     ).block_rollback(),
+
+    // This follows from `plan.destinations`.
+    db.step(
+      "create_rate",
+      """
+        create table rate (
+          plan_id text not null references plan,
+          prefix text not null,
+          destination text not null,
+          peak_price numeric(10, 6) not null,
+          off_peak_price numeric(10, 6) not null,
+          minimum_seconds bigint,
+          increment_seconds bigint,
+          connection_fee numeric(10, 6) not null,
+          primary key (plan_id, prefix))
+        """,
+    ),
+    db.step(
+      "add_call_destination",
+      """
+        alter table rated_call add column destination text,
+          add column connection_fee numeric(10, 6) not null default 0
+        """,
+    ),
   ]
 }

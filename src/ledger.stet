@@ -14,6 +14,8 @@ import server/tables
 import ./batch { Outcome, Posting }
 import ./destinations { Destinations }
 import ./ids { Id }
+import ./numbers { CalledNumber }
+import ./rates
 import ./rating { Terms }
 import ./statement { Entry, Record, StatementKey }
 import ./tariffs { Tariffs }
@@ -200,13 +202,17 @@ pub fn rerate(edit tx: Tx, key: StatementKey) {
   var after: Text? = none
   loop {
     rows = calls().where("period = {key.period} and account_id = {key.account_id}")
-    page = tx.page<CallId>(rows, "id", db.PageRequest { after, limit: 1000 })
+    page = tx.page<CallToRerate>(rows, "id", db.PageRequest { after, limit: 1000 })
+    matching = rates.load(
+      edit tx,
+      page.items.filter_map(call => (copy tariff.plan_id, copy try call.called_number)),
+    )
     _ = db_group.update_each(
       edit tx,
       page.items,
       Entry {},
       (entry, groups, call) => declare(edit entry, edit groups, key, call.id),
-      (entry, _) => entry.rerate(tariff),
+      (entry, _) => entry.rerate(tariff, matching),
     )
 
     after = page.next else break
@@ -215,7 +221,7 @@ pub fn rerate(edit tx: Tx, key: StatementKey) {
   mark_up_to_date(edit tx, [key], known)
 }
 
-data CallId is Row { id: Id }
+data CallToRerate is Row { id: Id, called_number: CalledNumber? }
 
 // ## Changing what calls are rated by
 data SavedTerms is Row { terms: json.AsText<Terms>, destinations: json.AsText<Destinations> }
@@ -245,6 +251,8 @@ pub fn correct_plan(edit tx: Tx, plan_id: Id, terms: Terms, given: Destinations?
       where id = {plan_id}
       """)
   }
+
+  if listed != earlier.destinations.value { rates.save(edit tx, plan_id, listed) }
 
   account_ids = tx.all<Id>("""
     select id from account where plan_id = {plan_id}
@@ -336,6 +344,11 @@ fn save(edit tx: Tx, postings: [Posting], known: Tariffs) {
     db_group.update_each<Posting, Entry, StatementKey?>(items: postings) returned _
   }
 
+  matching = rates.load(edit tx, postings.filter_map((Posting { key, record }) => {
+    number = try record.called_number
+    (known.tariff(key.account_id, key.period).plan_id, copy number)
+  }))
+
   begun = db_group.update_each(
     edit tx,
     postings,
@@ -343,7 +356,7 @@ fn save(edit tx: Tx, postings: [Posting], known: Tariffs) {
     (entry, groups, Posting { key, record }) => declare(edit entry, edit groups, key, record.id),
     (entry, Posting { key, record }) => {
       is_first = entry.totals is none
-      entry.post(known.tariff(key.account_id, key.period), record)
+      entry.post(known.tariff(key.account_id, key.period), matching, record)
       if is_first { some(copy key) } else { none }
     },
   )

@@ -44,6 +44,8 @@ spec fn is_rounded(total: Int, rounding: Rounding, cents: Int) -> Bool {
   }
 }
 
+pub fn fee_ticks(fee: Fee) -> Ticks { fee.units * ticks_per_micro }
+
 // The nearest decimal, for people to read. Nothing is worked out from it.
 pub fn approximate(amount: Ticks) -> Micros {
   Micros.units(amount.mul_div(1, ticks_per_micro, :half_up) else never)

@@ -10,6 +10,7 @@ import ./destinations { Destinations }
 import ./ids { Id }
 import ./ledger
 import ./paging { Paging }
+import ./rates
 import ./rating { Terms }
 
 // The largest plan has about 300 KB of JSON, or twice that if it's indented.
@@ -45,6 +46,7 @@ fn add_plan(_: Staff<Text>, edit tx: Tx, plan: Plan) -> Created<Plan> {
     on conflict (id) do nothing returning *
     """)
     else fail error.conflict("there's already a plan with that id", code: "id_taken")
+  rates.save(edit tx, plan.id, listed)
   Created(added.plan())
 }
 

@@ -70,12 +70,14 @@ data CallView {
   period: YearMonth,
   account_id: Id,
   called_number: CalledNumber?,
+  destination: Id?,
   started_at: Moment,
   duration_seconds: Int,
   billed_seconds: Int,
   pieces: List<Piece>,
   peak_price: Micros,
   off_peak_price: Micros,
+  connection_fee: Micros,
   charge: Micros,
   charge_ticks: QuotedInt,
 }
@@ -88,12 +90,14 @@ fn CallRow.view(self) -> CallView {
     period: @period,
     account_id: @account_id,
     called_number: @call.called_number,
+    destination: @call.destination,
     started_at: @call.started_at,
     duration_seconds: @call.duration_seconds,
     billed_seconds: @call.billed_seconds,
     pieces: @call.pieces.value,
     peak_price: @call.peak_price,
     off_peak_price: @call.off_peak_price,
+    connection_fee: @call.connection_fee,
     charge: money.approximate(@call.charge_ticks),
     charge_ticks: QuotedInt(@call.charge_ticks),
   }

@@ -127,6 +127,17 @@ pub fn call_to(id: Str, number: Str?, seconds: Int = 70, time: Str = "12:00:00")
   with_number(plain, json.quote(number else return plain))
 }
 
+pub fn six_calls() -> List<Text> {
+  [
+    call_to("c1", "+442071234567"),
+    call_to("c2", "+447700900123"),
+    call_to("c3", "+881612345678"),
+    call_to("c4", "0800123456"),
+    call_to("c5", "00442071234567"),
+    call_to("c6", none),
+  ]
+}
+
 pub fn post_calls(client: TestClient, records: [Text]) -> Reply {
   client.post("/calls", "\{\"records\":[{records.join(",")}]}")
 }

@@ -8,8 +8,9 @@ import time { YearMonth }
 import zone { Zone }
 import ./ids { Id }
 import ./local_time { CallStart }
-import ./money { Cents, PricePerMinute, Rounding, Ticks }
+import ./money { Cents, Fee, PricePerMinute, Rounding, Ticks }
 import ./numbers { CalledNumber }
+import ./rates { Rates }
 import ./rating { CallSeconds, Terms }
 import ./windows { Band, Piece }
 
@@ -34,12 +35,14 @@ pub data Tariff { plan_id: Text, terms: Terms, local: Zone }
 
 pub data RatedCall {
   called_number: CalledNumber?,
+  destination: Id?,
   started_at: CallStart,
   duration_seconds: CallSeconds,
   billed_seconds: Int,
   pieces: json.AsText<List<Piece>>,
   peak_price: PricePerMinute,
   off_peak_price: PricePerMinute,
+  connection_fee: Fee,  // what it paid, which is part of its charge
   charge_ticks: Ticks,
 }
 
@@ -61,21 +64,22 @@ pub Totals is Row
 
 pub fn Totals.is_consistent(self) -> Bool { @amount_due == money.to_cents(@total_ticks, @rounding) }
 
-fn Tariff.rate(
-  self,
-  called_number: CalledNumber?,
+// Rates a call's time by these terms, as if it had no number.
+fn rate_time(
+  terms: Terms,
+  local: Zone,
   started_at: CallStart,
   duration_seconds: CallSeconds,
 ) -> RatedCall {
   claim terminates
   claim never panics
-  claim result.called_number == called_number
+  claim result.called_number is none and result.destination is none and result.connection_fee == 0
   claim result.started_at == started_at and result.duration_seconds == duration_seconds
-  spec expected = rating.rate(@terms, local_time.timeline(@local, started_at, duration_seconds))
+  spec expected = rating.rate(terms, local_time.timeline(local, started_at, duration_seconds))
   claim result.billed_seconds == expected.billed_seconds and result.pieces.value == expected.pieces
-  claim result.billed_seconds >= max(duration_seconds, @terms.minimum_seconds)
+  claim result.billed_seconds >= max(duration_seconds, terms.minimum_seconds)
   claim result.pieces.value.sum(piece => piece.seconds) == result.billed_seconds
-  claim result.peak_price == @terms.peak_price and result.off_peak_price == @terms.off_peak_price
+  claim result.peak_price == terms.peak_price and result.off_peak_price == terms.off_peak_price
   claim result.charge_ticks
     == result.peak_price.units * windows.seconds_in(result.pieces.value, :peak)
       + result.off_peak_price.units * windows.seconds_in(result.pieces.value, :off_peak)
@@ -83,34 +87,60 @@ fn Tariff.rate(
   // Each second is billed in the band that the account's clock was in, and those that rounding adds
   // in the band of the last.
   spec start = started_at.seconds()
-  spec last_second = local_time.clock_at(@local, start + max(duration_seconds - 1, 0))
+  spec last_second = local_time.clock_at(local, start + max(duration_seconds - 1, 0))
   claim every band: Band {
     windows.seconds_in(result.pieces.value, band)
-      == local_time.seconds_on_clock(@terms.peak_windows, @local, start, duration_seconds, band)
-        + if band == windows.band_at(@terms.peak_windows, last_second) {
+      == local_time.seconds_on_clock(terms.peak_windows, local, start, duration_seconds, band)
+        + if band == windows.band_at(terms.peak_windows, last_second) {
           result.billed_seconds - duration_seconds
         } else {
           0
         }
   }
 
-  call = local_time.timeline(@local, started_at, duration_seconds)
+  call = local_time.timeline(local, started_at, duration_seconds)
+  proof local_time.stretches_count_as_clock(terms.peak_windows, local, start, call.stretches, :peak)
   proof local_time.stretches_count_as_clock(
-    @terms.peak_windows, @local, start, call.stretches, :peak,
+    terms.peak_windows, local, start, call.stretches, :off_peak,
   )
-  proof local_time.stretches_count_as_clock(
-    @terms.peak_windows, @local, start, call.stretches, :off_peak,
-  )
-  rated = rating.rate(@terms, call)
+  rated = rating.rate(terms, call)
   RatedCall {
-    called_number,
+    called_number: none,
+    destination: none,
     started_at,
     duration_seconds,
     billed_seconds: rated.billed_seconds,
     pieces: json.AsText(rated.pieces),
-    peak_price: @terms.peak_price,
-    off_peak_price: @terms.off_peak_price,
+    peak_price: terms.peak_price,
+    off_peak_price: terms.off_peak_price,
+    connection_fee: 0,
     charge_ticks: rated.charge,
+  }
+}
+
+fn Tariff.rate(
+  self,
+  matching: Rates,
+  called_number: CalledNumber?,
+  started_at: CallStart,
+  duration_seconds: CallSeconds,
+) -> RatedCall {
+  claim terminates
+  claim never panics
+
+  found = matching.for_call(@plan_id, called_number) else return RatedCall {
+    ..rate_time(@terms, @local, started_at, duration_seconds),
+    called_number,
+  }
+
+  timed = rate_time(found.applied_to(@terms), @local, started_at, duration_seconds)
+  connection_fee: Fee = if duration_seconds == 0 { 0 } else { found.connection_fee }
+  RatedCall {
+    ..timed,
+    called_number,
+    destination: found.destination,
+    connection_fee,
+    charge_ticks: timed.charge_ticks + money.fee_ticks(connection_fee),
   }
 }
 
@@ -161,7 +191,7 @@ fn Entry.put(edit self, call: RatedCall, rounding: Rounding) {
 }
 
 // Rates the record, unless it's rated already. The rounding rule is fixed by the first call.
-pub fn Entry.post(edit self, tariff: Tariff, record: Record) {
+pub fn Entry.post(edit self, tariff: Tariff, matching: Rates, record: Record) {
   claim every others: Map<Text, RatedCall> {
     if (old self).adds_up_with(others) { @adds_up_with(others) }
   }
@@ -169,7 +199,8 @@ pub fn Entry.post(edit self, tariff: Tariff, record: Record) {
   claim if (old @call) is not none { succeeds and identical(self, old self) }
 
   // A new call is only refused if the total can't hold it, and then nothing changes.
-  spec expected = tariff.rate(record.called_number, record.started_at, record.duration_seconds)
+  spec expected =
+    tariff.rate(matching, record.called_number, record.started_at, record.duration_seconds)
   claim if (old @call) is none { succeeds == (old self).has_room_for(expected) }
   claim if fails { identical(self, old self) }
   claim if (old @call) is none and succeeds { @call == some(expected) }
@@ -181,12 +212,12 @@ pub fn Entry.post(edit self, tariff: Tariff, record: Record) {
   }
 
   if @call is not none { return }
-  call = tariff.rate(record.called_number, record.started_at, record.duration_seconds)
+  call = tariff.rate(matching, record.called_number, record.started_at, record.duration_seconds)
   @put(call, @totals?.rounding else tariff.terms.rounding)
 }
 
 // Rates the call again, and takes the tariff's rounding rule.
-pub fn Entry.rerate(edit self, tariff: Tariff) {
+pub fn Entry.rerate(edit self, tariff: Tariff, matching: Rates) {
   claim every others: Map<Text, RatedCall> {
     if (old self).adds_up_with(others) { @adds_up_with(others) }
   }
@@ -194,19 +225,20 @@ pub fn Entry.rerate(edit self, tariff: Tariff) {
   // What the call costs owes nothing to how it was rated before.
   claim if succeeds {
     (old @call) is some(was)
-      and @call == some(tariff.rate(was.called_number, was.started_at, was.duration_seconds))
+      and @call
+        == some(tariff.rate(matching, was.called_number, was.started_at, was.duration_seconds))
       and @totals?.rounding == some(tariff.terms.rounding)
   }
 
   claim if (old @call) is some(was) {
     succeeds == (old self).has_room_for(
-      tariff.rate(was.called_number, was.started_at, was.duration_seconds)
+      tariff.rate(matching, was.called_number, was.started_at, was.duration_seconds)
     )
   }
 
   earlier = @call else panic("a rated call is never deleted")
   @put(
-    tariff.rate(earlier.called_number, earlier.started_at, earlier.duration_seconds),
+    tariff.rate(matching, earlier.called_number, earlier.started_at, earlier.duration_seconds),
     tariff.terms.rounding,
   )
 }

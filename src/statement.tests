@@ -18,7 +18,7 @@ fn record(duration_seconds: CallSeconds) -> Record {
 // Posts a new call to the statement that has these totals.
 fn add_call(edit totals: Totals?, tariff: Tariff, seconds: CallSeconds) {
   var entry = Entry { totals }
-  entry.post(tariff, record(seconds))
+  entry.post(tariff, Rates {}, record(seconds))
   totals = entry.totals
 }
 
@@ -30,9 +30,9 @@ test "the total is rounded, and not each call" {
 
 test "a repeated id changes nothing, even under other terms" {
   var entry = Entry {}
-  entry.post(flat_tariff(0.01, :up), record(30))
+  entry.post(flat_tariff(0.01, :up), Rates {}, record(30))
   before = copy entry
-  entry.post(flat_tariff(5, :down), record(900))
+  entry.post(flat_tariff(5, :down), Rates {}, record(900))
   expect entry == before and entry.totals?.amount_due == some(0.01)
 }
 
