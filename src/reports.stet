@@ -1,10 +1,11 @@
 // Shows statements and their rated calls. Each amount is sent exactly, in ticks, and as the nearest
 // decimal. Ticks are in quotes, since many JSON readers round large numbers.
 import error
+import format { Flat }
 import json { Json, QuotedInt }
 import sql { Row }
 import time { YearMonth }
-import server/db { Page }
+import server/db { Page, Tx }
 import server/http { SignedIn }
 import server/verbs { Verbs }
 import ./ids { Id }
@@ -12,12 +13,13 @@ import ./ledger
 import ./money { Cents, Micros, Rounding }
 import ./numbers { CalledNumber }
 import ./paging { Paging }
+import ./spending
 import ./statement { RatedCall, Totals }
 import ./windows { Piece }
 
 pub fn add_routes(edit router: http.Router<Text>) {
   router.read("GET /periods/:period/statements", list_statements)
-  router.read("GET /periods/:period/statements/:account_id", show_statement)
+  router.query("GET /periods/:period/statements/:account_id", show_statement)
   router.read("GET /periods/:period/statements/:account_id/calls", list_calls)
   router.read("GET /calls/:id", show_call)
 }
@@ -55,11 +57,36 @@ fn list_statements(_: SignedIn<Text>, period: YearMonth, paging: Paging) -> Page
   Page { items: page.items.map(row => row.view()), next: page.next }
 }
 
-fn show_statement(_: SignedIn<Text>, period: YearMonth, account_id: Id) -> StatementView {
-  error.found(db.one<StatementRow>("""
+data SpentView {
+  destination: Id?,
+  calls: Int,
+  billed_seconds: Int,
+  total: Micros,
+  total_ticks: QuotedInt,
+}
+
+SpentView is Json { writes_null = true }
+
+data ItemizedView is Json { statement: Flat<StatementView>, destinations: List<SpentView> }
+
+fn show_statement(
+  _: SignedIn<Text>,
+  edit tx: Tx,
+  period: YearMonth,
+  account_id: Id,
+) -> ItemizedView {
+  found = error.found(tx.one<StatementRow>("""
     select * from {ledger.statements()} where period = {period} and account_id = {account_id}
     """))
-    .view()
+  destinations = spending.by_destination(edit tx, period, [account_id]).map(spent => SpentView {
+    destination: spent.destination,
+    calls: spent.calls,
+    billed_seconds: spent.billed_seconds,
+    total: money.approximate(spent.total_ticks),
+    total_ticks: QuotedInt(spent.total_ticks),
+  })
+
+  ItemizedView { statement: Flat(found.view()), destinations }
 }
 
 // ## Calls
