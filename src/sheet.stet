@@ -1,5 +1,5 @@
 // Finance downloads a closed period as a sheet, with a row for each account that made calls in it.
-// Programs get the same rows as plain CSV.
+// Programs get the same rows as plain CSV, and what each account spent on each destination.
 import csv
 import error
 import sql { Row }
@@ -8,14 +8,21 @@ import server/db { Tx }
 import server/http { SignedIn }
 import server/sheets
 import server/verbs { Verbs }
+import ./ids { Id }
 import ./ledger
 import ./money
+import ./spending { Spent }
 import ./statement { Totals }
 
 pub fn add_routes(edit router: http.Router<Text>) {
   router.with(http.Options { cpu: 5s }, group => {
     group.query("GET /periods/:period/sheet.csv", download_sheet)
     group.query("GET /periods/:period/plain.csv", download_plain)
+  })
+
+  // This adds up all of a month's calls, and can have 501 rows for each account.
+  router.with(http.Options { cpu: 60s, time_limit: 2m, memory: 1 << 30 }, group => {
+    group.query("GET /periods/:period/destinations.csv", download_destinations)
   })
 }
 
@@ -31,16 +38,19 @@ fn download_plain(_: SignedIn<Text>, edit tx: Tx, period: YearMonth) -> http.Res
   download(edit tx, period, "period-{period}-plain.csv", csv.Writer.for_programs(','))
 }
 
+fn check_closed(edit tx: Tx, period: YearMonth) {
+  if not ledger.is_closed(edit tx, period) {
+    fail error.conflict("the period isn't closed yet", code: "period_open")
+  }
+}
+
 fn download(
   edit tx: Tx,
   period: YearMonth,
   file_name: Str,
   take sheet: csv.Writer,
 ) -> http.Response {
-  if not ledger.is_closed(edit tx, period) {
-    fail error.conflict("the period isn't closed yet", code: "period_open")
-  }
-
+  check_closed(edit tx, period)
   lines = tx.all<Line>("""
     select statement.*, account.name
     from {ledger.statements()} join account on account.id = statement.account_id
@@ -63,5 +73,35 @@ fn Line.cells(self) -> List<Text> {
     "{money.approximate(@totals.total_ticks)}",
     @totals.rounding.name,
     "{@totals.amount_due}",
+  ]
+}
+
+fn download_destinations(_: SignedIn<Text>, edit tx: Tx, period: YearMonth) -> http.Response {
+  check_closed(edit tx, period)
+  account_ids = tx.all<Id>("""
+    select account_id from {ledger.statements()} where period = {period} order by account_id
+    """)
+
+  var sheet = csv.Writer.for_programs(',')
+  sheet.write_row(["account_id", "destination", "calls", "billed_seconds", "total", "total_ticks"])
+
+  // A row takes more memory than its text, so only some accounts' are read at a time.
+  for some_ids in account_ids.chunks(100) {
+    for spent in spending.by_destination(edit tx, period, some_ids) {
+      sheet.write_row(cells_of(spent))
+    }
+  }
+
+  sheets.download("period-{period}-destinations.csv", sheet)
+}
+
+fn cells_of(spent: Spent) -> List<Text> {
+  [
+    spent.account_id,
+    spent.destination else "",
+    "{spent.calls}",
+    "{spent.billed_seconds}",
+    "{money.approximate(spent.total_ticks)}",
+    "{spent.total_ticks}",
   ]
 }
