@@ -1,11 +1,12 @@
 // Runs generated actions on the real server and on a plain list of calls, and compares them after
 // each. The model is written from SPEC.md and NOTES.md. Its plans bill whole minutes at one price,
 // since rating itself is proved.
+import json
 import keys
 import server/scenarios { TestClient, kill, start }
 import ./scene {
   add_user, await_rerating, post_account, post_calls, post_plan, record, test_keys, totals,
-  with_server,
+  with_destinations, with_number, with_server,
 }
 
 with scenarios, Keys, keys.KeyChecks = test_keys()
@@ -14,7 +15,7 @@ with scenarios, Keys, keys.KeyChecks = test_keys()
 type CallName = a | b | c | d | e | f
 type Customer = acme | berlin | nobody
 type PlanName = first | second
-type Minutes = Int where 1 <= it <= 2
+type Minutes = Int where 0 <= it <= 2
 
 table Month | period: Str {
   january   | "2027-01"
@@ -27,30 +28,75 @@ table Start      | moment: Str            | in_utc: Month | in_berlin: Month {
   mid_february   | "2027-02-10T12:00:00Z" | :february     | :february
 }
 
-// Prices are in mills, which are tenths of a cent.
-table Offer | mills: Int | price: Str | rounding: Str {
-  cheap     | 13         | "0.013"    | "up"
-  fair      | 27         | "0.027"    | "down"
-  dear      | 501        | "0.501"    | "up"
+table Number | digits: Str {
+  london     | "+442"
+  mobile     | "+447"
+  paris      | "+331"
+  unprefixed | "447"
 }
+
+// Prices and fees are in mills, which are tenths of a cent. These are in order of id.
+table Place | prefixes: [Str] | mills: Int | fee: Int {
+  abroad    | ["+"]           | 240        | 0
+  mobile    | ["+447", "44"]  | 90         | 4
+  uk        | ["+44"]         | 31         | 1
+}
+
+table Offer | mills: Int | rounding: Str | places: [Place] {
+  cheap     | 13         | "up"          | []
+  cheap_uk  | 13         | "up"          | [:uk]
+  fair      | 27         | "down"        | [:abroad, :uk, :mobile]
+  reordered | 27         | "down"        | [:mobile, :uk, :abroad]
+  dear      | 501        | "up"          | [:mobile]
+}
+
+fn decimal(mills: Int) -> Text { "{mills / 1000}.{(mills % 1000).zero_pad(3)}000" }
 
 fn Offer.terms(self) -> Text {
-  """
-    \{"peak_price":0, "off_peak_price":{@price}, "peak_windows":[], "minimum_seconds":0,
+  own = """
+    \{"peak_price":0, "off_peak_price":{decimal(@mills)}, "peak_windows":[], "minimum_seconds":0,
     "increment_seconds":60, "rounding":"{@rounding}"}
     """
+  with_destinations(own, @places.map(place => """
+    \{"id":"{place.name}", "prefixes":["{place.prefixes.join(`","`)}"], "peak_price":0,
+    "off_peak_price":{decimal(place.mills)}, "connection_fee":{decimal(place.fee)}}
+    """))
 }
 
-data Call { name: CallName, customer: Customer, start: Start, minutes: Minutes }
+// Drops digits from the end of the number until what's left is a prefix.
+fn Offer.place_of(self, number: Number?) -> Place? {
+  digits = (try number).digits
+  for size in reverse 1..=digits.size {
+    for place in @places {
+      if place.prefixes.has(digits[..size]) { return place }
+    }
+  }
+
+  none
+}
+
+fn Offer.charge(self, call: Call) -> Charge {
+  place = @place_of(call.number)
+    else return Charge { call, place: none, mills: @mills * call.minutes }
+  fee = if call.minutes == 0 { 0 } else { place.fee }
+  Charge { call, place, mills: place.mills * call.minutes + fee }
+}
+
+data Call { name: CallName, customer: Customer, number: Number?, start: Start, minutes: Minutes }
+
+fn Call.record(self) -> Text {
+  plain = record(@name.name, @customer.name, @start.moment, 60 * @minutes)
+  with_number(plain, json.quote(@number?.digits else return plain))
+}
 
 fn Call.month(self) -> Month {
   if @customer == :berlin { @start.in_berlin } else { @start.in_utc }
 }
 
-data Charge { call: Call, mills: Int }
+data Charge { call: Call, place: Place?, mills: Int }
 
 data Model {
-  offers: [Offer; 2] = [:cheap, :fair],  // by plan
+  offers: [Offer; 2] = [:fair, :cheap],  // by plan
   moves: Map<(Customer, Month), PlanName> = Map(),
   charges: List<Charge> = [],
   roundings: Map<(Customer, Month), Text> = Map(),
@@ -73,7 +119,7 @@ fn Model.post(edit self, call: Call) -> Text {
   if call.customer == :nobody { return "unknown_account" }
   if @closed.has(call.month()) { return "period_closed" }
   offer = @offer_for(call)
-  @charges.push(Charge { call, mills: offer.mills * call.minutes })
+  @charges.push(offer.charge(call))
   _ = @roundings.get_or_insert((call.customer, call.month()), offer.rounding)
   "rated"
 }
@@ -83,7 +129,7 @@ fn Model.rerate(edit self, month: Month) {
     call = @charges[at].call
     if call.month() != month { continue }
     offer = @offer_for(call)
-    @charges[at].mills = offer.mills * call.minutes
+    @charges[at] = offer.charge(call)
     @roundings[(call.customer, month)] = offer.rounding
     _ = @outdated.swap_remove((call.customer, month))
   }
@@ -116,12 +162,27 @@ fn Model.rows(self, month: Month) -> List<List<Text>> {
       "{customer.name} Ltd",
       "{own.size}",
       "{own.sum(charge => 60 * charge.call.minutes)}",
-      "{mills / 1000}.{(mills % 1000).zero_pad(3)}000",
+      decimal(mills),
       rounding,
       "{cents / 100}.{(cents % 100).zero_pad(2)}",
     ]
     row
   })
+}
+
+// A month's lines in destinations.csv.
+fn Model.spending(self, month: Month) -> List<Text> {
+  places: List<Place?> = [none] + Place.all.map(place => some(place))
+  Customer.all.flat_map(customer => places.filter_map(place => {
+    own = @charges.filter(
+      charge => (charge.call.customer, charge.call.month(), charge.place)
+        == (customer, month, place)
+    )
+    if own.is_empty() { return none }
+    (seconds, mills) =
+      (own.sum(charge => 60 * charge.call.minutes), own.sum(charge => charge.mills))
+    "{customer.name},{place?.name else ""},{own.size},{seconds},{decimal(mills)},{mills * 60_000}"
+  }))
 }
 
 type Action =
@@ -135,12 +196,7 @@ type Action =
   | crash
 
 fn post_to_both(ann: TestClient, edit model: Model, calls: [Call]) {
-  receipt = post_calls(
-    ann,
-    calls.map(
-      call => record(call.name.name, call.customer.name, call.start.moment, 60 * call.minutes)
-    ),
-  )
+  receipt = post_calls(ann, calls.map(call => call.record()))
   var rated = 0, duplicates = 0, refused = List<Text>()
   for index, call in calls {
     match model.post(call) {
@@ -215,6 +271,8 @@ fn compare(ann: TestClient, model: Model) {
     expect sheet.status() == if model.closed.has(month) { 200 } else { 409 }
     if model.closed.has(month) {
       expect sheet.body.lines()[1..].join(";") == rows.map(row => row.join(",")).join(";")
+      spent = ann.get("/periods/{month.period}/destinations.csv")
+      expect spent.body.lines()[1..].join(";") == model.spending(month).join(";")
     }
   }
 
