@@ -18,8 +18,12 @@ const max_body = 1 << 20
 
 pub fn add_routes(edit router: http.Router<Text>) {
   router.with(http.Options { max_body }, group => group.change("POST /plans", add_plan))
-  router.read("GET /plans", list_plans)
   router.read("GET /plans/:id", show_plan)
+
+  // A page may have 500 of the largest plans.
+  router.with(http.Options { cpu: 20s, memory: 1 << 30 }, group => {
+    group.read("GET /plans", list_plans)
+  })
 
   // This may have to wait while a large statement is re-rated.
   router.with(http.Options { max_body, cpu: 5s, time_limit: 2m }, group => {

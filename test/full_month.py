@@ -6,10 +6,12 @@ import io
 import json
 import math
 import os
+import random
 import subprocess
 import time
 import urllib.error
 import urllib.request
+from collections import defaultdict
 from concurrent.futures import ThreadPoolExecutor
 from datetime import datetime, timedelta, timezone
 from fractions import Fraction
@@ -188,6 +190,58 @@ def bill_the_largest_calls():
     assert send("GET", path)["amount_due"] == 2 * peak_minutes
 
 
+def bill_by_the_largest_plan():
+    """The most destinations and prefixes, nested at every depth and in no order, and a statement
+    with more calls than a re-rating's page."""
+    draw = random.Random(1)
+    accounts = [f"caller-{n:03}" for n in range(250)]
+    called = [draw.choice(["", "+"]) + "".join(draw.choices("047", k=20)) for _ in range(3000)]
+
+    def largest_terms():
+        starts = {number[:size] for number in called[:500] for size in range(1, 22)}
+        prefixes = draw.sample(sorted(starts - {"0", "00"}), 5000)
+        return {**TERMS, "destinations": [
+            {"id": f"{n:0128}", "prefixes": prefixes[n::500], "peak_price": n / 100,
+             "off_peak_price": n / 1000, "connection_fee": n / 10_000,
+             **({"minimum_seconds": n} if n % 2 else {}),
+             **({"increment_seconds": n} if n % 3 else {})} for n in range(500)]}
+
+    def check_destinations(terms):
+        by_prefix = {prefix: destination for destination in terms["destinations"]
+                     for prefix in destination["prefixes"]}
+        expected = defaultdict(Fraction)
+        for call in records:
+            start = call["called_number"]
+            while start and start not in by_prefix:
+                start = start[:-1]
+            found = by_prefix.get(start, {"id": "", "connection_fee": 0})
+            fee = Fraction(str(found["connection_fee"])) if call["duration_seconds"] else 0
+            expected[call["account_id"], found["id"]] += charge(call, {**terms, **found}) + fee
+        send("POST", "/periods/2027-04/close")
+        rows = csv.DictReader(io.StringIO(send("GET", "/periods/2027-04/destinations.csv")))
+        assert sorted(expected.items()) == [
+            ((row["account_id"], row["destination"]), Fraction(int(row["total_ticks"]), 60_000_000))
+            for row in rows]
+
+    terms = largest_terms()
+    send("POST", "/plans", {"id": "world", "terms": terms})
+    for account in accounts:
+        send("POST", "/accounts", {"id": account, "name": account, "plan_id": "world"})
+    records = [
+        {"id": f"numbered-{n}", "account_id": accounts[n % 250 if n < 1500 else 0],
+         "called_number": number, "started_at": "2027-04-10T21:59:00Z", "duration_seconds": n % 150}
+        for n, number in enumerate(called)]
+    for at in range(0, len(records), 1000):
+        send("POST", "/calls", {"records": records[at:at + 1000]})
+    check_destinations(terms)
+
+    corrected = largest_terms()
+    send("PUT", "/plans/world/terms", corrected, PORTS[1])
+    send("POST", "/periods/2027-04/reopen")
+    rerate("2027-04")
+    check_destinations(corrected)
+
+
 servers = [
     subprocess.Popen([os.environ["PROGRAM"]],
                      env={**os.environ, "PORT": str(port), "ADMIN_TOKEN": TOKEN})
@@ -198,6 +252,7 @@ try:
     correct_a_plan_during_a_rerating()
     correct_a_plan_during_a_batch()
     bill_the_largest_calls()
+    bill_by_the_largest_plan()
 finally:
     for server in servers:
         server.terminate()
