@@ -44,7 +44,12 @@ spec fn is_rounded(total: Int, rounding: Rounding, cents: Int) -> Bool {
   }
 }
 
-pub fn fee_ticks(fee: Fee) -> Ticks { fee.units * ticks_per_micro }
+pub fn fee_ticks(fee: Fee) -> Ticks {
+  // A cent is 10,000 of a fee's units, and 600,000 ticks.
+  claim result * 10_000 == fee.units * 600_000
+
+  fee.units * ticks_per_micro
+}
 
 // The nearest decimal, for people to read. Nothing is worked out from it.
 pub fn approximate(amount: Ticks) -> Micros {

@@ -33,6 +33,17 @@ pub fn Rate.applied_to(self, own: Terms) -> Terms {
 }
 
 fn rates_of(plan_id: Str, listed: [Destination]) -> List<Rate> {
+  // Each prefix has a rate, with its own destination's terms, and there are no others.
+  claim every destination in listed {
+    every prefix in destination.prefixes {
+      any rate in result { rate.prefix == prefix and rate.is_for(plan_id, destination) }
+    }
+  }
+
+  claim every rate in result {
+    any destination in listed { rate.is_for(plan_id, destination) }
+  }
+
   listed.flat_map(destination => destination.prefixes.map(prefix => Rate {
     plan_id,
     prefix,
@@ -43,6 +54,17 @@ fn rates_of(plan_id: Str, listed: [Destination]) -> List<Rate> {
     increment_seconds: destination.increment_seconds,
     connection_fee: destination.connection_fee,
   }))
+}
+
+spec fn Rate.is_for(self, plan_id: Str, destination: Destination) -> Bool {
+  @plan_id == plan_id
+    and destination.prefixes.has(@prefix)
+    and @destination == destination.id
+    and @peak_price == destination.peak_price
+    and @off_peak_price == destination.off_peak_price
+    and @minimum_seconds == destination.minimum_seconds
+    and @increment_seconds == destination.increment_seconds
+    and @connection_fee == destination.connection_fee
 }
 
 // Whatever saves a plan's destinations has to call this in the same transaction.
@@ -71,9 +93,39 @@ pub fn load(edit tx: Tx, calls: [(Text, CalledNumber)]) -> Rates {
 
 // Returns none if the call has no destination. It has to be one of those that were loaded.
 pub fn Rates.for_call(self, plan_id: Str, number: CalledNumber?) -> Rate? {
+  claim result
+    == if number is some(called) {
+      longest_match(@by_plan.get(plan_id) else [], called)
+    } else {
+      none
+    }
+
   longest_match(try @by_plan.get(plan_id), try number)
 }
 
 fn longest_match(candidates: [Rate], number: Str) -> Rate? {
+  claim (result is none) == every rate in candidates { not number.starts_with(rate.prefix) }
+  claim if result is some(chosen) {
+    candidates.has(chosen) and number.starts_with(chosen.prefix) and every rate in candidates {
+      if number.starts_with(rate.prefix) { rate.prefix.size <= chosen.prefix.size }
+    }
+  }
+
   candidates.filter(rate => number.starts_with(rate.prefix)).max_by(rate => rate.prefix.size)
+}
+
+// No call's price depends on the order of its plan's rates, or on those that don't match it.
+pub proof fn only_the_matches_count(saved: [Rate], loaded: [Rate], number: Str) {
+  require every one in saved {
+    every other in saved {
+      if one.prefix == other.prefix { one == other }
+    }
+  }
+
+  require every rate in loaded { saved.has(rate) }
+  require every rate in saved {
+    if number.starts_with(rate.prefix) { loaded.has(rate) }
+  }
+
+  claim longest_match(loaded, number) == longest_match(saved, number)
 }

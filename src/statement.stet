@@ -127,6 +127,44 @@ fn Tariff.rate(
 ) -> RatedCall {
   claim terminates
   claim never panics
+  claim result.called_number == called_number
+  claim result.started_at == started_at and result.duration_seconds == duration_seconds
+
+  // A call with no destination costs just what it would if the plan had none.
+  spec matched = matching.for_call(@plan_id, called_number)
+  claim if matched is none {
+    RatedCall { ..result, called_number: none }
+      == rate_time(@terms, @local, started_at, duration_seconds)
+  }
+
+  // Any other is rated by its destination's terms at the plan's windows, and pays the fee once.
+  claim if matched is some(rate) {
+    terms = Terms {
+      peak_price: rate.peak_price,
+      off_peak_price: rate.off_peak_price,
+      peak_windows: @terms.peak_windows,
+      minimum_seconds: rate.minimum_seconds else @terms.minimum_seconds,
+      increment_seconds: rate.increment_seconds else @terms.increment_seconds,
+      rounding: @terms.rounding,
+    }
+
+    expected = rate_time(terms, @local, started_at, duration_seconds)
+    result.destination == some(rate.destination)
+      and result.billed_seconds == expected.billed_seconds
+      and result.pieces == expected.pieces
+      and result.peak_price == rate.peak_price
+      and result.off_peak_price == rate.off_peak_price
+      and result.connection_fee.units
+        == (if duration_seconds > 0 { rate.connection_fee.units } else { 0 })
+      and result.charge_ticks == expected.charge_ticks + 60 * result.connection_fee.units
+  }
+
+  // Whatever it matched, a call's charge follows from the figures that it shows.
+  claim result.pieces.value.sum(piece => piece.seconds) == result.billed_seconds
+  claim result.charge_ticks
+    == result.peak_price.units * windows.seconds_in(result.pieces.value, :peak)
+      + result.off_peak_price.units * windows.seconds_in(result.pieces.value, :off_peak)
+      + 60 * result.connection_fee.units
 
   found = matching.for_call(@plan_id, called_number) else return RatedCall {
     ..rate_time(@terms, @local, started_at, duration_seconds),
