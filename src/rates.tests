@@ -1,5 +1,6 @@
 // Calls are priced by their destinations.
 import keys
+import tasks
 import server/db { Schema }
 import server/scenarios { TestClient }
 import server/test_db
@@ -156,6 +157,28 @@ test "a minimum or an increment that a destination leaves out follows the plan's
     billed =
       ["c1", "c2", "c3", "uk", "abroad"].map(id => ann.get("/calls/{id}").int_at("billed_seconds"))
     expect billed == [130, 70, 130, 150, 180]
+  })
+}
+
+test "a batch that races a correction gets all of the old terms or all of the new" {
+  set_time_limit(5m)
+  with_server(() => {
+    (ann, poster) = (set_up_world(world_terms), each(0..3))
+    statuses = simulate(only: [], () => {
+      tasks.map_index(3, n => {
+        if n == poster { return post_calls(ann, six_calls()).status() }
+        if n == (poster + 1) % 3 { return correct(ann, world.replace("0.12", "0.24")) }
+        correct(ann, world_terms)
+      })
+    })
+
+    // The correction that has no destinations either came first and changed nothing, or was
+    // refused.
+    expect statuses[poster] == 200 and statuses[(poster + 1) % 3] == 200
+    expect statuses[(poster + 2) % 3] is 200 | 400
+    expect "{totals()[0]} {outdated(ann)}" is "2026-12 acme 6 1.08 1" | "2026-12 acme 6 7.07 0"
+    rerate(ann)
+    expect totals() == ["2026-12 acme 6 7.07"]
   })
 }
 
