@@ -1,10 +1,10 @@
 # Call record rating service
 
 An HTTP service, written in Stet, that prices call detail records and keeps its data in Postgres 14
-or later. Staff define plans and post batches of calls. Each call is split at its plan's peak
-windows and added to its account's *statement* for the month. Staff can re-rate a month and close
-it, and finance then downloads it as a sheet, or invoicing as plain CSV. NOTES.md has the decisions
-that the spec left open.
+or later. Staff define plans and post batches of calls. Each call is priced by the number that was
+called, split at its plan's peak windows and added to its account's *statement* for the month. Staff
+can re-rate a month and close it, and finance then downloads it as a sheet, or invoicing as plain
+CSV. NOTES.md has the decisions that the spec left open.
 
 ## Running it
 
@@ -14,9 +14,10 @@ that the spec left open.
 To deploy it, build it with `stet release`, and set ADMIN_TOKEN and DATABASE_URL, and if need be
 HOST, PORT and HOSTS (the names that it answers to). Several copies can share a database.
 
-When you upgrade from a build that has no `outdated`, stop all of its copies first, since they'd
-change terms unnoticed. It won't start again afterward. Its statements count as outdated, so each
-open month needs a re-rating, or `as_rated`, before it closes.
+When you upgrade from a build that has no destinations, stop all of its copies first, since they'd
+re-rate calls without them. It won't start again afterward. The upgrade changes no amount and
+outdates nothing, unless that build has no `outdated` either. Then its statements count as outdated,
+so each open month needs a re-rating, or `as_rated`, before it closes.
 
 In another shell with the same ADMIN_TOKEN, bill a month:
 
@@ -24,11 +25,15 @@ In another shell with the same ADMIN_TOKEN, bill a month:
 
     api /plans --json '{"id": "night", "terms": {
       "peak_price": 0.12, "off_peak_price": 0.06, "peak_windows": [{"from": "22:00", "until": "06:00"}],
-      "minimum_seconds": 60, "increment_seconds": 30, "rounding": "half_up"}}'
+      "minimum_seconds": 60, "increment_seconds": 30, "rounding": "half_up",
+      "destinations": [{"id": "uk", "prefixes": ["+44"], "peak_price": 0.30, "off_peak_price": 0.18}]}}'
     api /accounts --json '{"id": "acme", "name": "Acme", "plan_id": "night", "time_zone": "Europe/Berlin"}'
     api /calls --json '{"records": [
-      {"id": "c1", "account_id": "acme", "started_at": "2026-12-10T21:59:20+01:00", "duration_seconds": 70}]}'
+      {"id": "c1", "account_id": "acme", "started_at": "2026-12-10T21:59:20+01:00", "duration_seconds": 70},
+      {"id": "c2", "account_id": "acme", "started_at": "2026-12-10T12:00:00+01:00", "duration_seconds": 70,
+        "called_number": "+442071234567"}]}'
     api /calls/c1    # 90 seconds are billed, 40 off-peak and 50 peak, for 0.14
+    api /calls/c2    # 90 seconds off-peak to uk, for 0.27
     api /periods/2026-12/close -X POST
     api /periods/2026-12/sheet.csv
     api /users/fay -X PUT --json '{"role": "finance"}'    # a token for someone in finance
@@ -41,21 +46,27 @@ only the admin may use `/users`. A list takes `limit` and `after`, and returns `
 |-|-|
 | `PUT`, `DELETE /users/:name`, `GET /users` | Gives a user a `role` and a new token, removes one, or lists them |
 | `POST`, `GET /plans`, `GET /plans/:id` | Adds or shows plans. Prices are per minute. `rounding` is `half_up`, `half_even`, `up` or `down` |
-| `PUT /plans/:id/terms` | Corrects a plan. The body is the whole of its `terms`. A re-rating that's under way follows it |
+| `PUT /plans/:id/terms` | Corrects a plan. The body is the whole of its `terms`, and needs `destinations` if it has any. `[]` removes them. A re-rating that's under way follows it |
 | `POST`, `GET /accounts`, `GET /accounts/:id` | Adds or shows accounts. `time_zone` is UTC unless it's given |
 | `PUT /accounts/:id/plan-changes/:period` | Moves an account to the body's `plan_id` from that period on |
 | `GET /accounts/:id/plan-changes` | Lists those moves |
 | `POST /calls` | Rates up to 1,000 `records`. Counts those `rated` and the `duplicates`, and lists those `refused` |
-| `GET /calls/:id` | Shows a call's pieces, prices and charge |
+| `GET /calls/:id` | Shows a call's number, destination, pieces, prices, fee and charge |
 | `GET /periods/:period` | Shows a month's sums, how many statements are `outdated`, and whether it's `open`, `rerating` or `closed` |
-| `GET /periods/:period/statements` | Lists each account's total. Add `/:account_id` for one, and then `/calls` for its calls |
+| `GET /periods/:period/statements` | Lists each account's total. Add `/:account_id` for one, with what it spent on each of its `destinations`, and then `/calls` for its calls |
 | `POST /periods/:period/rerate` | Starts re-rating an open month. It's done when the month is `open` again |
 | `POST /periods/:period/close`, `/reopen` | Closes a month, or opens it again. `/close?as_rated=true` keeps outdated charges |
 | `GET /periods/:period/sheet.csv` | Downloads a closed month for people, with a row for each account that has calls |
 | `GET /periods/:period/plain.csv` | Downloads the same rows for programs |
+| `GET /periods/:period/destinations.csv` | Downloads a closed month for programs, with a row for each account and destination |
 
 **Read each batch's `refused`,** since the reply is 200 even if it has some. A record's `reason` is
 `unknown_account`, `period_closed`, or `conflict` if its id was already rated with other details.
+
+**A call's destination is the one with the longest prefix that its `called_number` starts with.** A
+destination has an `id`, `prefixes`, a `peak_price` and an `off_peak_price`. It may have a
+`connection_fee` for each call, and a `minimum_seconds` and an `increment_seconds` in place of the
+plan's. A call with no number, or no match, has the plan's own terms.
 
 **Re-rate a month before you close it, if its terms have changed.** A correction or a move that
 changes an account's terms for a month makes that statement *outdated* until it's re-rated, and
@@ -65,15 +76,22 @@ closing then gets 409 `period_outdated`. To keep the old prices on purpose, clos
 **Open `sheet.csv` in a spreadsheet, and give `plain.csv` to a program,** such as invoicing. The
 sheet puts a `'` before some ids and names, as in `'acme-1`, and the plain one has each exactly as
 it was given. **Don't open `plain.csv` in a spreadsheet,** which would turn 007 into 7, and run a
-name that starts with `=` as a formula.
+name that starts with `=` as a formula. `destinations.csv` is plain too.
 
 **Amounts are exact in ticks,** of which a cent has 600,000, because a second's share of a price is
 seldom a finite decimal. `charge_ticks` add up to `total_ticks`. `charge` and `total` are those to
 six places, for reading, so their last digits may not add up. `amount_due` is what to invoice.
 
 ## Limits
-- A wrong record can't be put right. A start in the future is accepted, so a call dated 2072 in
-  place of 2027 is billed in 2072, and the corrected record is a `conflict`.
+- A `called_number` is 1 to 20 digits, with or without a `+` before them. Numbers are compared as
+  they're written, so `0044` isn't `+44`, and a plan has to list both to match both.
+- A plan has at most 500 destinations and 5,000 prefixes in all, and none twice. A prefix has a
+  number's form, or is `+` alone. A fee is at most 1,000, with up to six places.
+- `destinations.csv` is built in memory, and gets two minutes and 1 GiB. In a trial, 2.5 million
+  rows took 13 s, and the 280 MB of a million rows with the longest ids took 0.6 GB to build.
+- A wrong record can't be put right, and a number can't be added to one. A start in the future is
+  accepted, so a call dated 2072 in place of 2027 is billed in 2072, and the corrected record is a
+  `conflict`.
 - An account's time zone can't be put right either.
 - An account's calls have no limit. But re-rating about 450,000 of them in one month holds up every
   account's batches for their whole two minutes, after which they get 503 and have to be sent again.
@@ -89,13 +107,22 @@ stops at the values that are read from Postgres or sent to it.
 - Its pieces add up to its billed seconds. Each second costs the peak price if the account's clock
   was then in a window, through midnights and clock changes, and otherwise the off-peak price. The
   seconds that rounding adds cost what its last second did (2).
-- It costs no more than it would all at the dearer price, and no less than all at the cheaper.
+- Apart from its fee, it costs no more than it would all at the dearer price, and no less than all
+  at the cheaper.
+- Of its plan's prefixes that were looked up, it's priced by the longest that its number starts
+  with. Their order makes no difference, and nor does leaving out any that don't match (10).
+- It then has that prefix's prices, and its minimum and increment or else the plan's. It pays the
+  fee once and exactly, unless it lasted no seconds. A plan's prefixes are each given their own
+  destination's terms.
+- With no number or no match, it's rated by the plan's own terms alone, and pays no fee (12).
 - Its period is the month of its start on the account's calendar. Its plan is that of the account's
   last change to have begun by that period, or its first plan if none has.
 
 The time zones' offsets are taken on trust. The order of a call's pieces is only tested, against a
 model that looks at every second. So is loading an account's zone, plan and changes of plan, and
-that posting and re-rating ask for the plan of each call's own account and period.
+that posting and re-rating ask for the plan of each call's own account and period. Saving the
+prefixes whenever a plan changes, and looking up all that a call's number starts with, are only
+tested too.
 
 **Proved of a statement,** unless the code panics:
 - Adding or re-rating a call keeps its count of calls, its billed seconds and its total equal to the
@@ -127,8 +154,8 @@ The lookups, and saving the rows, are only tested.
 **Checked at run time,** by Postgres before each commit, whichever route or program wrote the rows:
 - A statement's calls, billed seconds and total are the sums over its stored calls (3), and its
   amount due is its total rounded by its rule (5).
-- An id is stored once. A call is never deleted, and its id, account, period, start and duration
-  never change (4, 6).
+- An id is stored once. A call is never deleted, and its id, account, period, number, start and
+  duration never change (4, 6).
 - No statement or call of a closed period is added, changed or deleted (7).
 
 Postgres doesn't check for a re-rating or for outdated statements before a period closes, so close
@@ -137,11 +164,15 @@ one by the route and never by SQL.
 **Only tested:** that a re-rating misses no call, and ends at the newest terms if a plan changes
 while it's under way (6, 7); that repeats don't pile up its work; which statements are outdated, and
 that re-rating any other would change nothing (8); that the plain download reads back exactly (9);
-the replies and the sheet; requests that race; and crashes and lost replies.
+that a statement's destinations add up to it (11); the limits on numbers and destinations; the
+replies and the sheet; requests that race; and crashes and lost replies.
 src/ledger.tests compares the server with a plain list of calls, on generated actions.
-test/full_month.py bills a month on two real servers, and checks both downloads in exact fractions.
+test/full_month.py bills a month on two real servers, and checks its downloads in exact fractions.
+slow/largest_plans.py, which is run by hand, checks that the largest plan doesn't double a month's
+time.
 
 ## The code
 The rules are plain functions in src/money, windows, rating, local_time, statement and batch.
-src/tariffs finds an account's plan, src/ledger saves the results, and src/database has the tables
-and what Postgres checks of them. Most of the other modules are routes.
+src/tariffs finds an account's plan, and src/rates a call's destination, which src/destinations
+defines. src/ledger saves the results, src/spending adds them up by destination, and src/database
+has the tables and what Postgres checks of them. Most of the other modules are routes.
