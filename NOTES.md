@@ -1,6 +1,9 @@
 # Notes
 
 ## Open questions about the spec
+- **Should a corrected name reach a month that's already closed?** It doesn't, by rule 7: a month's
+  downloads have the names that it closed with. Reopening it and closing it again takes the new
+  ones. The other reading has every download show today's names.
 - **Do the same windows in another order make different terms?** Yes, since "any difference in the
   terms counts", and so do destinations or prefixes in another order. It asks for a re-rating that
   changes nothing. The other reading ignores the order.
@@ -16,7 +19,7 @@
 4. Nobody is charged twice: posting a record whose id is already rated leaves every total unchanged.
 5. Money is rounded once, when a period's total becomes the amount due, and by less than a cent.
 6. Re-rating prices every call of the period by its plan as it now stands, and loses or adds none.
-   If the plan changes partway, it still ends with every call at the newest terms.
+   If the plan or the time zone changes partway, it still ends with every call at the newest.
 7. Nothing in a period changes while it's closed, and it never closes half re-rated.
 8. Unless staff ask for `as_rated`, a month only closes when re-rating it would change no charge and
    no amount due, whatever requests arrive at the same time.
@@ -25,6 +28,8 @@
     them in.
 11. A statement's destinations add up exactly to its calls, billed seconds and `total_ticks`.
 12. A call with no destination costs exactly what it would under a plan that has none.
+13. Correcting an account by itself changes no call's charge and no amount due.
+14. A rated call never moves to another month.
 
 ## Other rules
 - The seconds that rounding up adds go in the call's last piece, so a call that ends just before a
@@ -33,13 +38,15 @@
   billed 45, 60, 90…. A call of zero seconds is billed the minimum.
 - A statement's `total` is the exact sum, and its `amount_due` is that total rounded once.
 - A period is a calendar month, on the clock of the account's time zone, which the windows follow
-  too. A call belongs wholly to the month in which it starts.
+  too. A call belongs wholly to the month in which it starts, by the zone of when it's posted.
 - A closed period refuses late calls and re-rating until staff reopen it.
 - A correction or a move during a re-rating is accepted, and the accounts concerned are done again.
 - A window includes its start and not its end, and applies every day. Windows may overlap. One that
   starts and ends at the same time is refused, and a plan with none has only its off-peak price.
-- Windows follow the wall clock through a change of daylight saving time. An account's time zone
-  can't be changed.
+- Windows follow the wall clock through a change of daylight saving time.
+- Correcting an account's time zone outdates all of its statements, even if it changes no charge, or
+  the new zone is another name for the old. Its name, or the zone that it already has, outdates none.
+- A correction of an account that has a bad value gets 400, even if the account is unknown.
 - A start needs an offset, and may be in the future. Its fraction of a second is ignored in rating.
 - A record's id is unique across all accounts and periods, for ever. A rated call can't be edited or
   deleted. Its number is one of its details, so another, or one added or dropped, is a `conflict`.
