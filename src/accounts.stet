@@ -17,8 +17,9 @@ pub fn add_routes(edit router: http.Router<Text>) {
   router.read("GET /accounts/:id", show_account)
   router.query("GET /accounts/:id/plan-changes", list_plan_changes)
 
-  // This may have to wait while a large statement is re-rated.
+  // These may have to wait while a large statement is re-rated.
   router.with(http.Options { time_limit: 2m }, group => {
+    group.write("PATCH /accounts/:id", correct_account)
     group.write("PUT /accounts/:id/plan-changes/:first_period", change_plan)
   })
 }
@@ -57,6 +58,16 @@ fn list_accounts(_: SignedIn<Text>, paging: Paging) -> Page<Account> {
 
 fn show_account(_: SignedIn<Text>, id: Id) -> Account {
   error.found(db.one<Account>("select * from account where id = {id}"))
+}
+
+// A field that's left out, or null, stays as it is.
+data Correction is Json { name: Name? }
+
+fn correct_account(_: Staff<Text>, id: Id, correction: Correction) -> Account {
+  ledger.transaction(tx => {
+    if correction.name is some(name) { ledger.correct_name(edit tx, id, name) }
+    error.found(tx.one<Account>("select * from account where id = {id}"))
+  })
 }
 
 data NewPlan is Json { plan_id: Id }

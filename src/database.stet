@@ -226,5 +226,17 @@ pub Migrations is db.Schema {
           add column connection_fee numeric(10, 6) not null default 0
         """,
     ),
+
+    // Reopening a period drops its rows.
+    db.step(
+      "create_closed_name",
+      """
+        create table closed_name (
+          period text not null references closed_period on delete cascade,
+          account_id text not null references account,
+          name text not null,
+          primary key (period, account_id))
+        """,
+    ),
   ]
 }

@@ -1,5 +1,5 @@
-// The only module that writes statements, rated calls and closed periods, or changes what an
-// account's calls are rated by. Other modules get read-only rows.
+// The only module that writes statements, rated calls and closed periods, or changes an account
+// or what its calls are rated by. Other modules get read-only rows.
 import error
 import json { Json }
 import sql { Row }
@@ -140,6 +140,29 @@ pub fn reopen(edit tx: Tx, period: YearMonth) {
 
   take_turn(edit tx)
   tx.execute("delete from {ClosedPeriods.rows()} where period = {period}")
+}
+
+// ## Correcting a name
+// The name that an account had when a period closed, if it's been corrected since.
+pub type ClosedNames {}
+ClosedNames is tables.Shared { name = "closed_name" }
+
+pub fn closed_names() -> sql.Rows<ClosedNames> { ClosedNames.rows().read_only() }
+
+// A closed period's downloads mustn't change, so it keeps the first name that's replaced.
+pub fn correct_name(edit tx: Tx, account_id: Id, name: Str) {
+  claim before Tx.execute { take_turn returned _ }
+
+  take_turn(edit tx)
+  tx.execute("""
+    insert into {ClosedNames.rows()} (period, account_id, name)
+    select period, account_id, account.name
+    from {ClosedPeriods.rows()} join {statements()} using (period)
+      join account on account.id = statement.account_id
+    where account_id = {account_id} and account.name <> {name}
+    on conflict (period, account_id) do nothing
+    """)
+  tx.execute("update account set name = {name} where id = {account_id}")
 }
 
 // ## Re-rating

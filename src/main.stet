@@ -31,6 +31,7 @@ claim never uses Db.write except [
   ledger.rerate,
   ledger.correct_plan,
   ledger.change_plan,
+  ledger.correct_name,
   plans.add_plan,
   accounts.add_account,
   users.issue_token,

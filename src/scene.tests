@@ -43,6 +43,11 @@ pub fn post_account(client: TestClient, id: Str, plan_id: Str, time_zone: Str = 
   client.post("/accounts", account.text("time_zone", time_zone).finish())
 }
 
+// Corrects one of an account's fields.
+pub fn correct_account(client: TestClient, id: Str, field: Str, value: Str) {
+  expect client.patch("/accounts/{id}", json.object().text(field, value).finish()).status() == 200
+}
+
 // Adds the plan "night", and two accounts on it. Returns a member of staff.
 pub fn set_up() -> TestClient {
   ann = add_user("ann", "staff")

@@ -52,8 +52,9 @@ fn download(
 ) -> http.Response {
   check_closed(edit tx, period)
   lines = tx.all<Line>("""
-    select statement.*, account.name
+    select statement.*, coalesce(closed_name.name, account.name) as name
     from {ledger.statements()} join account on account.id = statement.account_id
+      left join {ledger.closed_names()} using (period, account_id)
     where period = {period} order by account_id
     """)
 

@@ -46,6 +46,7 @@ test "finance may read everything and write nothing, and a stranger may do neith
         post_plan(client, "day", night_terms),
         client.put("/plans/night/terms", night_terms),
         post_account(client, "new", "night"),
+        client.patch("/accounts/acme", `{"name":"Acme"}`),
         client.put("/accounts/acme/plan-changes/2027-02", `{"plan_id":"night"}`),
         post_calls(client, []),
         client.post("/periods/2027-02/rerate", ""),
