@@ -26,12 +26,11 @@ pub fn add_routes(edit router: http.Router<Text>) {
 
 type Name = Text where 1 <= it.char_count() <= 200
 
-// The time zone is never changed, so a call stays in the period that it was first put in. The plan
-// is the one that applies until the account's first change of plan.
+// The plan is the one that applies until the account's first change of plan.
 data Account is Json, Row { id: Id, name: Name, time_zone: Text = "UTC", plan_id: Id }
 
 fn add_account(_: Staff<Text>, edit tx: Tx, new: Account) -> Created<Account> {
-  _ = error.check_field("time_zone", tzdata.load(new.time_zone), "isn't a known time zone")
+  check_zone(new.time_zone)
   check_plan(edit tx, new.plan_id)
   Created(
     tx.execute_one<Account>("""
@@ -41,6 +40,10 @@ fn add_account(_: Staff<Text>, edit tx: Tx, new: Account) -> Created<Account> {
       """)
       else fail error.conflict("there's already an account with that id", code: "id_taken")
   )
+}
+
+fn check_zone(time_zone: Str) {
+  _ = error.check_field("time_zone", tzdata.load(time_zone), "isn't a known time zone")
 }
 
 fn check_plan(edit tx: Tx, id: Id) {
@@ -61,11 +64,13 @@ fn show_account(_: SignedIn<Text>, id: Id) -> Account {
 }
 
 // A field that's left out, or null, stays as it is.
-data Correction is Json { name: Name? }
+data Correction is Json { name: Name?, time_zone: Text? }
 
 fn correct_account(_: Staff<Text>, id: Id, correction: Correction) -> Account {
+  if correction.time_zone is some(time_zone) { check_zone(time_zone) }
   ledger.transaction(tx => {
     if correction.name is some(name) { ledger.correct_name(edit tx, id, name) }
+    if correction.time_zone is some(time_zone) { ledger.correct_zone(edit tx, id, time_zone) }
     error.found(tx.one<Account>("select * from account where id = {id}"))
   })
 }

@@ -1,9 +1,10 @@
 // Correcting an account's name and time zone.
+import json
 import keys
-import server/scenarios { TestClient }
+import server/scenarios { TestClient, anonymous }
 import ./scene {
-  add_user, correct_account, post_account, post_calls, post_plan, record, test_keys, with_server,
-  world_terms,
+  add_user, admin, await_rerating, correct_account, post_account, post_calls, post_plan, record,
+  test_keys, totals, with_server, world_terms,
 }
 
 with scenarios, Keys, keys.KeyChecks = test_keys()
@@ -17,11 +18,18 @@ fn set_up_day() -> TestClient {
   ann
 }
 
+const new_york: Str = "America/New_York"
+
 // This is off-peak in UTC, and peak in New York.
 const evening: Str = "2026-12-10T20:00:00Z"
 
 fn post_call(ann: TestClient, id: Str, started_at: Str = evening, seconds: Int = 120) {
   expect post_calls(ann, [record(id, "acme", started_at, seconds)]).int_at("rated") == 1
+}
+
+fn rerate(ann: TestClient, period: Str = "2026-12") {
+  expect ann.post("/periods/{period}/rerate", "").status() == 202
+  await_rerating(ann, period)
 }
 
 fn close(ann: TestClient, period: Str = "2026-12") {
@@ -30,6 +38,147 @@ fn close(ann: TestClient, period: Str = "2026-12") {
 
 fn download(ann: TestClient, file: Str, period: Str = "2026-12") -> Text {
   ann.get("/periods/{period}/{file}").body.lines()[1..].join("\n")
+}
+
+fn charge(ann: TestClient, id: Str) -> Text { ann.get("/calls/{id}").json_at("charge") }
+
+// ## The route
+fn acme(name: Str, time_zone: Str) -> Text {
+  """
+    \{"id":"acme","name":"{name}","time_zone":"{time_zone}","plan_id":"day"}
+    """
+}
+
+test "a correction changes the fields that it gives, and returns the whole account" {
+  with_server(() => {
+    ann = set_up_day()
+    client = if each(false, true) { admin() } else { copy ann }
+    other = post_account(ann, "bob", "day")
+    longest = "株".repeat(200)
+    for (body, expected) in [
+      (`{"name": "Acme Inc"}`, acme("Acme Inc", "UTC")),
+      (`{"name": "Acme Inc"}`, acme("Acme Inc", "UTC")),
+      (`{"time_zone": "America/New_York"}`, acme("Acme Inc", new_york)),
+      (`{}`, acme("Acme Inc", new_york)),
+      (`{"name": null}`, acme("Acme Inc", new_york)),
+      (`{"time_zone": null}`, acme("Acme Inc", new_york)),
+      ("\{\"name\": \"{longest}\", \"time_zone\": \"UTC\"}", acme(longest, "UTC")),
+    ] {
+      reply = client.patch("/accounts/acme", body)
+      expect reply.status() == 200 and reply.body == expected
+      expect ann.get("/accounts/acme").body == expected
+      expect ann.get("/accounts").json_at("items") == "[{expected},{other.body}]"
+    }
+  })
+}
+
+test "a correction that's refused changes neither field" {
+  with_server(() => {
+    (ann, fay) = (set_up_day(), add_user("fay", "finance"))
+    for body in [
+      `{"name": "Acme Inc", "time_zone": "Mars/Olympus"}`,
+      `{"name": "Acme Inc", "time_zone": ""}`,
+      `{"name": ""}`,
+      json.object().text("name", "a".repeat(201)).finish(),
+      `{"name": "a\u0000", "time_zone": "America/New_York"}`,
+      `{"name": 1, "time_zone": "America/New_York"}`,
+      `{"name": "Acme Inc", "plan_id": "day"}`,
+      `{"name": "Acme Inc", "plan_id": null}`,
+      `{"name": "Acme Inc", "id": "acme"}`,
+    ] {
+      expect ann.patch("/accounts/acme", body).status() == 400
+    }
+
+    good = `{"name": "Acme Inc", "time_zone": "America/New_York"}`
+    expect fay.patch("/accounts/acme", good).status() == 403
+    expect anonymous().patch("/accounts/acme", good).status() == 401
+    for body in [good, `{"name": "Acme Inc"}`, `{}`] {
+      expect ann.patch("/accounts/nobody", body).status() == 404
+    }
+
+    expect ann.patch("/accounts/nobody", `{"time_zone": "Mars/Olympus"}`).status() == 400
+    expect ann.get("/accounts/acme").body == acme("Acem Inc", "UTC")
+  })
+}
+
+// ## Time zones
+test "a new zone prices new calls at once, and rated ones when they're re-rated" {
+  with_server(() => {
+    ann = set_up_day()
+    post_call(ann, "c1")
+    expect charge(ann, "c1") == "0.120000"
+    correct_account(ann, "acme", "time_zone", new_york)
+    expect totals() == ["2026-12 acme 1 0.12"]
+    post_call(ann, "c2")
+    expect charge(ann, "c1") == "0.120000" and charge(ann, "c2") == "0.240000"
+    expect totals() == ["2026-12 acme 2 0.36"]
+
+    rerate(ann)
+    expect charge(ann, "c1") == "0.240000" and charge(ann, "c2") == "0.240000"
+    expect totals() == ["2026-12 acme 2 0.48"]
+  })
+}
+
+test "re-rating splits a call by the new zone's clock" {
+  with_server(() => {
+    ann = set_up_day()
+    post_call(ann, "c3", "2026-12-10T22:59:20Z", 70)
+    expect ann.get("/calls/c3").json_at("pieces") == `[{"band":"off_peak","seconds":90}]`
+    expect charge(ann, "c3") == "0.090000"
+
+    correct_account(ann, "acme", "time_zone", new_york)
+    rerate(ann)
+    expect ann.get("/calls/c3").json_at("pieces")
+      == `[{"band":"peak","seconds":40},{"band":"off_peak","seconds":50}]`
+    expect charge(ann, "c3") == "0.130000"
+  })
+}
+
+test "a rated call stays in its month, even if it's re-rated or posted again" {
+  with_server(() => {
+    (ann, new_year) = (set_up_day(), "2027-01-01T02:00:00Z")
+    post_call(ann, "c4", new_year)
+    correct_account(ann, "acme", "time_zone", new_york)
+    post_call(ann, "c5", new_year)
+    expect post_calls(ann, [record("c4", "acme", new_year, 120)]).int_at("duplicates") == 1
+
+    for period in ["2026-12", "2027-01"] { rerate(ann, period) }
+    expect ann.get("/calls/c4").text_at("period") == "2027-01"
+    expect ann.get("/calls/c5").text_at("period") == "2026-12"
+    expect totals() == ["2026-12 acme 1 0.12", "2027-01 acme 1 0.12"]
+  })
+}
+
+test "a new zone outdates all of the account's months, and a closed one once it's reopened" {
+  with_server(() => {
+    (ann, is_undone) = (set_up_day(), each(false, true))
+    _ = post_account(ann, "bob", "day")
+    post_call(ann, "c1")
+    post_call(ann, "c2", "2027-01-10T20:00:00Z")
+    _ = post_calls(ann, [record("c3", "bob", evening, 120)])
+    close(ann, "2027-01")
+
+    correct_account(ann, "acme", "time_zone", new_york)
+    if is_undone { correct_account(ann, "acme", "time_zone", "UTC") }
+    expect ann.get("/periods/2026-12").int_at("outdated") == 1
+    expect ann.post("/periods/2026-12/close", "").text_at("code") == "period_outdated"
+    rerate(ann)
+    close(ann)
+
+    expect ann.get("/periods/2027-01").int_at("outdated") == 0
+    expect download(ann, "plain.csv", "2027-01") == "acme,Acem Inc,1,120,0.120000,half_up,0.12"
+    expect ann.post("/periods/2027-01/reopen", "").int_at("outdated") == 1
+  })
+}
+
+test "a zone that's sent again outdates nothing" {
+  with_server(() => {
+    ann = set_up_day()
+    correct_account(ann, "acme", "time_zone", new_york)
+    post_call(ann, "c1")
+    correct_account(ann, "acme", "time_zone", new_york)
+    close(ann)
+  })
 }
 
 // ## Names

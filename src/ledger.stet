@@ -314,6 +314,20 @@ pub fn change_plan(edit tx: Tx, account_id: Id, first_period: YearMonth, plan_id
   restart_reratings(edit tx, [account_id])
 }
 
+// Calls that are already rated stay in their periods, and keep their charges until those are
+// re-rated. The zone applies to every period, so all of the account's statements are outdated.
+pub fn correct_zone(edit tx: Tx, account_id: Id, time_zone: Str) {
+  claim before Db.tx_read { take_turn returned _ }
+
+  take_turn(edit tx)
+  earlier = error.found(tx.one<Text>("select time_zone from account where id = {account_id}"))
+  if time_zone == earlier { return }
+
+  tx.execute("update account set time_zone = {time_zone} where id = {account_id}")
+  tx.execute("delete from {RatedBy.rows()} where account_id = {account_id}")
+  restart_reratings(edit tx, [account_id])
+}
+
 // A re-rating that's under way may have done these accounts by the terms that have just changed. It
 // has to do them again, or it would end with some at the old prices and some at the new.
 fn restart_reratings(edit tx: Tx, account_ids: [Id]) {

@@ -9,7 +9,7 @@ import ./windows { Band, Stretch, Window, seconds_per_day }
 const start_of_9000 = 221_845_392_000
 pub type CallStart = Moment where 0 <= it.seconds() < start_of_9000, "must be in 1970 to 8999"
 
-// Only for a name that was checked when its account was added.
+// Only for a name that was checked when its account was added or corrected.
 pub fn zone_named(name: Str) -> Zone { tzdata.load(name) else panic("an account's zone is known") }
 
 pub fn period_of(local: Zone, start: CallStart) -> YearMonth {

@@ -32,6 +32,7 @@ claim never uses Db.write except [
   ledger.correct_plan,
   ledger.change_plan,
   ledger.correct_name,
+  ledger.correct_zone,
   plans.add_plan,
   accounts.add_account,
   users.issue_token,

@@ -5,8 +5,8 @@ import server/db
 import server/scenarios { TestClient, wait }
 import server/test_db
 import ./scene {
-  add_user, admin, await_rerating, execute, night_terms, post_calls, record, set_up, test_keys,
-  totals, with_server,
+  add_user, admin, await_rerating, correct_account, execute, night_terms, post_calls, record,
+  set_up, test_keys, totals, with_server,
 }
 
 with scenarios, Keys, keys.KeyChecks = test_keys()
@@ -95,5 +95,20 @@ test "a correction reaches the statement in hand, even if its job has saved it a
 
     await_rerating(ann, "2027-01")
     expect totals() == ["2027-01 acme 1 0.50", "2027-01 berlin 1 0.50"]
+  })
+}
+
+test "a new time zone reaches the statement in hand too" {
+  with_server(() => {
+    // Either account may be the one in hand. The other keeps the re-rating under way.
+    (ann, (id, call_id)) = (set_up(), each(("acme", "second"), ("berlin", "first")))
+    _ = post_calls(ann, [record("second", "acme", noon, 60)])
+    stall_rerating(ann, each(Stage.all), 10s, () => {
+      correct_account(ann, id, "time_zone", "Pacific/Auckland")
+    })
+
+    await_rerating(ann, "2027-01")
+    expect ann.get("/calls/{call_id}").json_at("charge") == "0.240000"
+    expect ann.get("/periods/2027-01").int_at("outdated") == 0
   })
 }

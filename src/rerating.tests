@@ -5,8 +5,8 @@ import server/db
 import server/scenarios { TestClient, kill, move_clock, start, wait }
 import server/test_db
 import ./scene {
-  await_rerating, execute, night_terms, post_account, post_calls, post_plan, record, set_up,
-  test_keys, totals, with_server,
+  admin, await_rerating, correct_account, execute, night_terms, post_account, post_calls, post_plan,
+  record, set_up, test_keys, totals, with_server,
 }
 import ./statement { StatementKey }
 
@@ -222,6 +222,13 @@ test "a correction during a re-rating reaches the period's newest calls, and no 
       "2027-01 new 1 0.50",
       "2027-02 acme 1 0.12",
     ]
+  })
+}
+
+test "a new time zone during a re-rating reaches a statement that it had already done" {
+  with_server(() => {
+    interrupt_rerating(ann => correct_account(ann, "acme", "time_zone", "Pacific/Auckland"))
+    expect admin().get("/calls/a").json_at("pieces") == `[{"band":"peak","seconds":60}]`
   })
 }
 
