@@ -1,6 +1,6 @@
 // Runs generated actions on the real server and on a plain list of calls, and compares them after
-// each. The model is written from SPEC.md and NOTES.md. Its plans bill whole minutes at one price,
-// since rating itself is proved.
+// each. The model is written from SPEC.md and NOTES.md. Its calls last whole minutes and cross no
+// window's edge, since rating itself is proved.
 import json
 import keys
 import server/scenarios { TestClient, kill, start }
@@ -15,6 +15,7 @@ with scenarios, Keys, keys.KeyChecks = test_keys()
 type CallName = a | b | c | d | e | f
 type Customer = acme | berlin | nobody
 type PlanName = first | second
+type Name = ace | apex
 type Minutes = Int where 0 <= it <= 2
 
 table Month | period: Str {
@@ -22,11 +23,23 @@ table Month | period: Str {
   february  | "2027-02"
 }
 
+table Zone | id: Str {
+  utc      | "UTC"
+  berlin   | "Europe/Berlin"
+}
+
 table Start      | moment: Str            | in_utc: Month | in_berlin: Month {
   mid_january    | "2027-01-10T12:00:00Z" | :january      | :january
   end_of_january | "2027-01-31T23:30:00Z" | :january      | :february
   mid_february   | "2027-02-10T12:00:00Z" | :february     | :february
 }
+
+fn Start.month(self, zone: Zone) -> Month {
+  if zone == :berlin { @in_berlin } else { @in_utc }
+}
+
+// Peak time is from midnight to 06:00, and costs double.
+fn Start.is_peak(self, zone: Zone) -> Bool { self == :end_of_january and zone == :berlin }
 
 table Number | digits: Str {
   london     | "+442"
@@ -54,12 +67,14 @@ fn decimal(mills: Int) -> Text { "{mills / 1000}.{(mills % 1000).zero_pad(3)}000
 
 fn Offer.terms(self) -> Text {
   own = """
-    \{"peak_price":0, "off_peak_price":{decimal(@mills)}, "peak_windows":[], "minimum_seconds":0,
+    \{"peak_price":{decimal(2 * @mills)}, "off_peak_price":{decimal(@mills)},
+    "peak_windows":[\{"from":"00:00","until":"06:00"}], "minimum_seconds":0,
     "increment_seconds":60, "rounding":"{@rounding}"}
     """
   with_destinations(own, @places.map(place => """
-    \{"id":"{place.name}", "prefixes":["{place.prefixes.join(`","`)}"], "peak_price":0,
-    "off_peak_price":{decimal(place.mills)}, "connection_fee":{decimal(place.fee)}}
+    \{"id":"{place.name}", "prefixes":["{place.prefixes.join(`","`)}"],
+    "peak_price":{decimal(2 * place.mills)}, "off_peak_price":{decimal(place.mills)},
+    "connection_fee":{decimal(place.fee)}}
     """))
 }
 
@@ -75,11 +90,12 @@ fn Offer.place_of(self, number: Number?) -> Place? {
   none
 }
 
-fn Offer.charge(self, call: Call) -> Charge {
+fn Offer.charge(self, call: Call, month: Month, zone: Zone) -> Charge {
+  units = if call.start.is_peak(zone) { 2 * call.minutes } else { call.minutes }
   place = @place_of(call.number)
-    else return Charge { call, place: none, mills: @mills * call.minutes }
+    else return Charge { call, month, place: none, mills: @mills * units }
   fee = if call.minutes == 0 { 0 } else { place.fee }
-  Charge { call, place, mills: place.mills * call.minutes + fee }
+  Charge { call, month, place, mills: place.mills * units + fee }
 }
 
 data Call { name: CallName, customer: Customer, number: Number?, start: Start, minutes: Minutes }
@@ -89,25 +105,25 @@ fn Call.record(self) -> Text {
   with_number(plain, json.quote(@number?.digits else return plain))
 }
 
-fn Call.month(self) -> Month {
-  if @customer == :berlin { @start.in_berlin } else { @start.in_utc }
-}
-
-data Charge { call: Call, place: Place?, mills: Int }
+data Charge { call: Call, month: Month, place: Place?, mills: Int }
 
 data Model {
-  offers: [Offer; 2] = [:fair, :cheap],  // by plan
+  offers: [Offer; 2] = [:fair, :cheap],      // by plan
+  zones: [Zone; 3] = [:utc, :berlin, :utc],  // by customer, as are the names
+  names: [Text; 3] = ["acme Ltd", "berlin Ltd", ""],
   moves: Map<(Customer, Month), PlanName> = Map(),
   charges: List<Charge> = [],
   roundings: Map<(Customer, Month), Text> = Map(),
   outdated: Set<(Customer, Month)> = Set(),
-  closed: Map<Month, Int> = Map(),  // with how many were outdated then
+  closed: Map<Month, Closing> = Map(),
 }
 
-fn Model.offer_for(self, call: Call) -> Offer {
-  plan = @moves.get((call.customer, call.month()))
-    else @moves.get((call.customer, Month.january))
-    else PlanName.first
+// How things stood when a month closed.
+data Closing { outdated: Int, rows: List<List<Text>> }
+
+fn Model.offer_for(self, customer: Customer, month: Month) -> Offer {
+  plan =
+    @moves.get((customer, month)) else @moves.get((customer, Month.january)) else PlanName.first
   @offers[Int(plan)]
 }
 
@@ -117,49 +133,58 @@ fn Model.post(edit self, call: Call) -> Text {
   }
 
   if call.customer == :nobody { return "unknown_account" }
-  if @closed.has(call.month()) { return "period_closed" }
-  offer = @offer_for(call)
-  @charges.push(offer.charge(call))
-  _ = @roundings.get_or_insert((call.customer, call.month()), offer.rounding)
+  zone = @zones[Int(call.customer)]
+  month = call.start.month(zone)
+  if @closed.has(month) { return "period_closed" }
+  offer = @offer_for(call.customer, month)
+  @charges.push(offer.charge(call, month, zone))
+  _ = @roundings.get_or_insert((call.customer, month), offer.rounding)
   "rated"
 }
 
 fn Model.rerate(edit self, month: Month) {
   for at in 0..@charges.size {
     call = @charges[at].call
-    if call.month() != month { continue }
-    offer = @offer_for(call)
-    @charges[at] = offer.charge(call)
+    if @charges[at].month != month { continue }
+    offer = @offer_for(call.customer, month)
+    @charges[at] = offer.charge(call, month, @zones[Int(call.customer)])
     @roundings[(call.customer, month)] = offer.rounding
     _ = @outdated.swap_remove((call.customer, month))
   }
 }
 
-// Makes a change, and outdates each statement whose terms it alters.
+// Makes a change, and outdates each statement whose terms or time zone it alters.
 fn Model.change_terms(edit self, change: fn(edit Model)) {
   earlier = copy self
   change(edit self)
-  for Charge { call, .. } in earlier.charges {
-    if @offer_for(call) != earlier.offer_for(call) { @outdated.add((call.customer, call.month())) }
+  for Charge { call, month, .. } in earlier.charges {
+    customer = call.customer
+    if @offer_for(customer, month) != earlier.offer_for(customer, month)
+        or @zones[Int(customer)] != earlier.zones[Int(customer)] {
+      @outdated.add((customer, month))
+    }
   }
 }
 
 fn Model.count_outdated(self, month: Month) -> Int {
-  @closed.get(month) else @outdated.count(key => key.1 == month)
+  @closed.get(month)?.outdated else @outdated.count(key => key.1 == month)
+}
+
+fn Model.close(edit self, month: Month) {
+  if @closed.has(month) { return }
+  @closed[month] = Closing { outdated: @count_outdated(month), rows: @rows(month) }
 }
 
 // A month's rows in finance's sheet.
 fn Model.rows(self, month: Month) -> List<List<Text>> {
   Customer.all.filter_map(customer => {
     rounding = try @roundings.get((customer, month))
-    own = @charges.filter(
-      charge => charge.call.customer == customer and charge.call.month() == month
-    )
+    own = @charges.filter(charge => charge.call.customer == customer and charge.month == month)
     mills = own.sum(charge => charge.mills)
     cents = if rounding == "up" { (mills + 9) / 10 } else { mills / 10 }
     row: List<Text> = [
       customer.name,
-      "{customer.name} Ltd",
+      @names[Int(customer)],
       "{own.size}",
       "{own.sum(charge => 60 * charge.call.minutes)}",
       decimal(mills),
@@ -175,8 +200,7 @@ fn Model.spending(self, month: Month) -> List<Text> {
   places: List<Place?> = [none] + Place.all.map(place => some(place))
   Customer.all.flat_map(customer => places.filter_map(place => {
     own = @charges.filter(
-      charge => (charge.call.customer, charge.call.month(), charge.place)
-        == (customer, month, place)
+      charge => (charge.call.customer, charge.month, charge.place) == (customer, month, place)
     )
     if own.is_empty() { return none }
     (seconds, mills) =
@@ -189,6 +213,7 @@ type Action =
   | post([Call; 3])
   | correct(PlanName, Offer)
   | move(Customer, Month, PlanName)
+  | correct_account(Customer, Name?, Zone?)
   | rerate(Month)
   | close(Month)
   | close_as_rated(Month)
@@ -226,6 +251,17 @@ fn act_on_both(ann: TestClient, edit model: Model, action: Action) {
       expect reply.status() == if customer == :nobody { 404 } else { 200 }
       model.change_terms(changed => changed.moves[(customer, month)] = plan)
     }
+    :correct_account(customer, name, zone) => {
+      var body = json.object()
+      if name is some(given) { body = body.text("name", given.name) }
+      if zone is some(given) { body = body.text("time_zone", given.id) }
+      reply = ann.patch("/accounts/{customer.name}", body.finish())
+      expect reply.status() == if customer == :nobody { 404 } else { 200 }
+      if name is some(given) { model.names[Int(customer)] = given.name }
+      if zone is some(given) {
+        model.change_terms(changed => changed.zones[Int(customer)] = given)
+      }
+    }
     :rerate(month) => {
       reply = ann.post("/periods/{month.period}/rerate", "")
       expect reply.status() == if model.closed.has(month) { 409 } else { 202 }
@@ -244,11 +280,11 @@ fn act_on_both(ann: TestClient, edit model: Model, action: Action) {
 
       is_allowed = model.closed.has(month) or model.count_outdated(month) == 0
       expect reply.status() == if is_allowed { 200 } else { 409 }
-      if is_allowed { model.closed[month] = model.count_outdated(month) }
+      if is_allowed { model.close(month) }
     }
     :close_as_rated(month) => {
       expect ann.post("/periods/{month.period}/close?as_rated=true", "").status() == 200
-      model.closed[month] = model.count_outdated(month)
+      model.close(month)
     }
     :reopen(month) => {
       expect ann.post("/periods/{month.period}/reopen", "").status() == 200
@@ -269,8 +305,8 @@ fn compare(ann: TestClient, model: Model) {
     expect ann.get("/periods/{month.period}").int_at("outdated") == model.count_outdated(month)
     sheet = ann.get("/periods/{month.period}/sheet.csv")
     expect sheet.status() == if model.closed.has(month) { 200 } else { 409 }
-    if model.closed.has(month) {
-      expect sheet.body.lines()[1..].join(";") == rows.map(row => row.join(",")).join(";")
+    if model.closed.get(month) is some(closing) {
+      expect sheet.body.lines()[1..].join(";") == closing.rows.map(row => row.join(",")).join(";")
       spent = ann.get("/periods/{month.period}/destinations.csv")
       expect spent.body.lines()[1..].join(";") == model.spending(month).join(";")
     }
@@ -279,7 +315,7 @@ fn compare(ann: TestClient, model: Model) {
   expect totals() == expected
 }
 
-test "the server agrees with a plain list of calls" (opening: [Call; 3], actions: [Action; 14]) {
+test "the server agrees with a plain list of calls" (opening: [Call; 3], actions: [Action; 16]) {
   set_time_limit(5m)
   with_server(() => {
     ann = add_user("ann", "staff")
