@@ -1,6 +1,7 @@
 // Correcting an account's name and time zone.
 import json
 import keys
+import tasks
 import server/scenarios { TestClient, anonymous }
 import ./scene {
   add_user, admin, await_rerating, correct_account, post_account, post_calls, post_plan, record,
@@ -214,5 +215,73 @@ test "each closed month keeps the names that it closed with, until it's reopened
     close(ann)
     expect download(ann, file) == "acme,Acme Inc,{figures}\nbob,bob Ltd,{figures}"
     expect download(ann, file, "2027-01") == "acme,Acme,{figures}"
+  })
+}
+
+// ## Requests at the same time
+test "two corrections of different fields are both kept" {
+  with_server(() => {
+    ann = set_up_day()
+    _ = simulate(only: [], () => {
+      tasks.all(
+        () => correct_account(ann, "acme", "name", "Acme Inc"),
+        () => correct_account(ann, "acme", "time_zone", new_york),
+      )
+    })
+
+    expect ann.get("/accounts/acme").body == acme("Acme Inc", new_york)
+  })
+}
+
+test "a first call that races a new zone is outdated just if it got the old price" {
+  set_time_limit(5m)
+  with_server(() => {
+    (ann, corrector) = (set_up_day(), each(0..2))
+    _ = simulate(only: [], () => {
+      tasks.map_index(2, n => {
+        if n == corrector { return correct_account(ann, "acme", "time_zone", new_york) }
+        post_call(ann, "c1")
+      })
+    })
+
+    outdated = ann.get("/periods/2026-12").int_at("outdated")
+    expect "{charge(ann, "c1")} {outdated}" is "0.120000 1" | "0.240000 0"
+  })
+}
+
+test "a close that races a correction comes wholly before it or after it" {
+  set_time_limit(5m)
+  with_server(() => {
+    (ann, corrector) = (set_up_day(), each(0..2))
+    post_call(ann, "c1")
+    statuses = simulate(only: [], () => {
+      tasks.map_index(2, n => {
+        if n != corrector { return ann.post("/periods/2026-12/close", "").status() }
+        ann.patch("/accounts/acme", `{"name":"Acme Inc","time_zone":"America/New_York"}`).status()
+      })
+    })
+
+    expect statuses[corrector] == 200
+    if statuses[1 - corrector] == 200 {
+      expect download(ann, "plain.csv") == "acme,Acem Inc,1,120,0.120000,half_up,0.12"
+    } else {
+      expect ann.post("/periods/2026-12/close", "").text_at("code") == "period_outdated"
+    }
+  })
+}
+
+test "a correction is saved whole or not at all, whatever fails" {
+  set_time_limit(5m)
+  with_server(() => {
+    ann = set_up_day()
+    post_call(ann, "c1")
+    reply = simulate(() => {
+      ann.patch("/accounts/acme", `{"name":"Acme Inc","time_zone":"America/New_York"}`)
+    })
+
+    found = (ann.get("/accounts/acme").body, ann.get("/periods/2026-12").int_at("outdated"))
+    expect found == (acme("Acme Inc", new_york), 1)
+      or (found == (acme("Acem Inc", "UTC"), 0) and reply.end is not :status(200))
+    expect totals() == ["2026-12 acme 1 0.12"]
   })
 }

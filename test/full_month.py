@@ -170,6 +170,41 @@ def correct_a_plan_during_a_batch():
         assert send("GET", f"/periods/{period}")["amount_due"] == price * len(accounts)
 
 
+def correct_an_account_during_a_batch():
+    """One server corrects an account at various points in the other's batch of the first calls of
+    1,000 months. Those are then outdated just if they got the old zone, and a month that was closed
+    keeps its download."""
+    periods = [f"{2100 + n}-01" for n in range(1000)]
+    longest_name = "\U0001f4de" * 200
+    send("POST", "/plans", {"id": "zoned", "terms": {**TERMS, "peak_price": 2, "off_peak_price": 1}})
+
+    def calls(account, months):
+        return {"records": [
+            {"id": f"{account}-{period}", "account_id": account, "duration_seconds": 60,
+             "started_at": f"{period}-10T12:00:00Z"} for period in months]}
+
+    for n in range(6):
+        account, closed = f"zoned-{n}", f"2090-{n + 1:02}"
+        send("POST", "/accounts", {"id": account, "name": "A", "plan_id": "zoned"})
+        send("POST", "/calls", calls(account, [closed]))
+        send("POST", f"/periods/{closed}/close")
+        download = send("GET", f"/periods/{closed}/plain.csv")
+        earlier = send("GET", f"/periods/{periods[-1]}")["outdated"]
+
+        with ThreadPoolExecutor(1) as pool:
+            batch = pool.submit(send, "POST", "/calls", calls(account, periods))
+            time.sleep(n * n / 500)
+            correction = {"name": longest_name, "time_zone": "Pacific/Auckland"}
+            assert (send("PATCH", f"/accounts/{account}", correction, PORTS[1])
+                    == {"id": account, "plan_id": "zoned", **correction})
+        assert batch.result()["rated"] == len(periods)
+
+        price = 1 if send("GET", f"/periods/{periods[-1]}")["outdated"] > earlier else 2
+        for period in [periods[0], periods[-1]]:
+            assert send("GET", f"/periods/{period}/statements/{account}")["amount_due"] == price
+        assert send("GET", f"/periods/{closed}/plain.csv") == download
+
+
 def bill_the_largest_calls():
     """The longest ids and calls, under the most windows, and more calls than a re-rating's page."""
     account = "a" * 128
@@ -251,6 +286,7 @@ try:
     bill_a_month()
     correct_a_plan_during_a_rerating()
     correct_a_plan_during_a_batch()
+    correct_an_account_during_a_batch()
     bill_the_largest_calls()
     bill_by_the_largest_plan()
 finally:
