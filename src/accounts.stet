@@ -43,6 +43,8 @@ fn add_account(_: Staff<Text>, edit tx: Tx, new: Account) -> Created<Account> {
 }
 
 fn check_zone(time_zone: Str) {
+  claim succeeds == (tzdata.load(time_zone) is not none)
+
   _ = error.check_field("time_zone", tzdata.load(time_zone), "isn't a known time zone")
 }
 
@@ -67,6 +69,9 @@ fn show_account(_: SignedIn<Text>, id: Id) -> Account {
 data Correction is Json { name: Name?, time_zone: Text? }
 
 fn correct_account(_: Staff<Text>, id: Id, correction: Correction) -> Account {
+  // An unknown zone would stop every batch that has one of the account's calls.
+  claim before ledger.correct_zone(_, _, saved) { check_zone(saved) returned _ }
+
   if correction.time_zone is some(time_zone) { check_zone(time_zone) }
   ledger.transaction(tx => {
     if correction.name is some(name) { ledger.correct_name(edit tx, id, name) }
