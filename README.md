@@ -19,6 +19,9 @@ re-rate calls without them. It won't start again afterward. The upgrade changes 
 outdates nothing, unless that build has no `outdated` either. Then its statements count as outdated,
 so each open month needs a re-rating, or `as_rated`, before it closes.
 
+A build that can't correct accounts shows today's names in a closed month's downloads, so stop its
+copies before you correct a name.
+
 In another shell with the same ADMIN_TOKEN, bill a month:
 
     api() { path=$1; shift; curl -s "127.0.0.1:8080$path" -H "Authorization: Bearer $ADMIN_TOKEN" "$@"; echo; }
@@ -48,6 +51,7 @@ only the admin may use `/users`. A list takes `limit` and `after`, and returns `
 | `POST`, `GET /plans`, `GET /plans/:id` | Adds or shows plans. Prices are per minute. `rounding` is `half_up`, `half_even`, `up` or `down` |
 | `PUT /plans/:id/terms` | Corrects a plan. The body is the whole of its `terms`, and needs `destinations` if it has any. `[]` removes them. A re-rating that's under way follows it |
 | `POST`, `GET /accounts`, `GET /accounts/:id` | Adds or shows accounts. `time_zone` is UTC unless it's given |
+| `PATCH /accounts/:id` | Corrects an account's `name`, its `time_zone` or both. One that's left out, or null, stays as it is |
 | `PUT /accounts/:id/plan-changes/:period` | Moves an account to the body's `plan_id` from that period on |
 | `GET /accounts/:id/plan-changes` | Lists those moves |
 | `POST /calls` | Rates up to 1,000 `records`. Counts those `rated` and the `duplicates`, and lists those `refused` |
@@ -73,6 +77,12 @@ changes an account's terms for a month makes that statement *outdated* until it'
 closing then gets 409 `period_outdated`. To keep the old prices on purpose, close with
 `as_rated=true`. A closed month shows the `outdated` that it closed with.
 
+**Correcting an account changes no charge by itself.** A call that's posted afterward takes its month
+and its peak windows from the new time zone. One that's already rated stays in its month, and keeps
+its charge until that's re-rated by the new zone's clock, so a new zone outdates the account's
+statements. A closed month's downloads keep the names that it closed with. To give them a corrected
+name, reopen the month and close it again.
+
 **Open `sheet.csv` in a spreadsheet, and give `plain.csv` to a program,** such as invoicing. The
 sheet puts a `'` before some ids and names, as in `'acme-1`, and the plain one has each exactly as
 it was given. **Don't open `plain.csv` in a spreadsheet,** which would turn 007 into 7, and run a
@@ -92,7 +102,9 @@ six places, for reading, so their last digits may not add up. `amount_due` is wh
 - A wrong record can't be put right, and a number can't be added to one. A start in the future is
   accepted, so a call dated 2072 in place of 2027 is billed in 2072, and the corrected record is a
   `conflict`.
-- An account's time zone can't be put right either.
+- Correcting a time zone is for putting a mistake right. A zone has no date from which it applies,
+  so it doesn't suit a customer who has moved: their earlier calls would get the new zone's clock
+  too, if they were posted late or re-rated.
 - An account's calls have no limit. But re-rating about 450,000 of them in one month holds up every
   account's batches for their whole two minutes, after which they get 503 and have to be sent again.
 - Closing a month by hand in SQL isn't supported.
@@ -115,8 +127,8 @@ stops at the values that are read from Postgres or sent to it.
   fee once and exactly, unless it lasted no seconds. A plan's prefixes are each given their own
   destination's terms.
 - With no number or no match, it's rated by the plan's own terms alone, and pays no fee (12).
-- Its period is the month of its start on the account's calendar. Its plan is that of the account's
-  last change to have begun by that period, or its first plan if none has.
+- Its period is the month of its start on the account's calendar when it's posted. Its plan is that
+  of the account's last change to have begun by that period, or its first plan if none has.
 
 The time zones' offsets are taken on trust. The order of a call's pieces is only tested, against a
 model that looks at every second. So is loading an account's zone, plan and changes of plan, and
@@ -142,12 +154,13 @@ The lookups, and saving the rows, are only tested.
 
 **Proved of the server:**
 - Apart from the library's own, only the functions that src/main lists write to the database.
-- Posting, re-rating, closing, reopening, correcting a plan and changing an account's plan each ask
-  for the ledger's lock before they read the ledger. A period is only closed once a query has found
-  no re-rating of it under way (7) and, unless the request has `as_rated=true`, another has counted
-  no outdated statement (8). That the lock and those queries work is only tested.
+- Posting, re-rating, closing, reopening, correcting a plan or an account and changing an account's
+  plan each ask for the ledger's lock before they read the ledger. A period is only closed once a
+  query has found no re-rating of it under way (7) and, unless the request has `as_rated=true`,
+  another has counted no outdated statement (8). That the lock and those queries work is only tested.
 - Each of those lines up for the lock before it takes a database connection. That other requests
   are served meanwhile is only tested.
+- A correction's time zone is only passed on to be saved if it's a known one.
 - Every route but /healthz needs a token, and every route that writes, outside /users, needs staff.
   Finding a token's role, and keeping /users to the admin, are only tested.
 
@@ -155,17 +168,18 @@ The lookups, and saving the rows, are only tested.
 - A statement's calls, billed seconds and total are the sums over its stored calls (3), and its
   amount due is its total rounded by its rule (5).
 - An id is stored once. A call is never deleted, and its id, account, period, number, start and
-  duration never change (4, 6).
+  duration never change (4, 6, 14).
 - No statement or call of a closed period is added, changed or deleted (7).
 
 Postgres doesn't check for a re-rating or for outdated statements before a period closes, so close
 one by the route and never by SQL.
 
-**Only tested:** that a re-rating misses no call, and ends at the newest terms if a plan changes
-while it's under way (6, 7); that repeats don't pile up its work; which statements are outdated, and
-that re-rating any other would change nothing (8); that the plain download reads back exactly (9);
-that a statement's destinations add up to it (11); the limits on numbers and destinations; the
-replies and the sheet; requests that race; and crashes and lost replies.
+**Only tested:** that a re-rating misses no call, and ends at the newest terms if a plan or a time
+zone changes while it's under way (6, 7); that repeats don't pile up its work; that a closed month
+keeps its names (7); which statements are outdated, and that re-rating any other would change
+nothing (8); that the plain download reads back exactly (9); that a statement's destinations add up
+to it (11); that correcting an account changes no amount (13); the limits on numbers and
+destinations; the replies and the sheet; requests that race; and crashes and lost replies.
 src/ledger.tests compares the server with a plain list of calls, on generated actions.
 test/full_month.py bills a month on two real servers, and checks its downloads in exact fractions.
 slow/largest_plans.py, which is run by hand, checks that the largest plan doesn't double a month's
