@@ -119,28 +119,25 @@ stops at the values that are read from Postgres or sent to it.
 - Its pieces add up to its billed seconds. Each second costs the peak price if the account's clock
   was then in a window, through midnights and clock changes, and otherwise the off-peak price. The
   seconds that rounding adds cost what its last second did (2).
-- Apart from its fee, it costs no more than it would all at the dearer price, and no less than all
-  at the cheaper.
-- Of its plan's prefixes that were looked up, it's priced by the longest that its number starts
-  with. Their order makes no difference, and nor does leaving out any that don't match (10).
-- It then has that prefix's prices, and its minimum and increment or else the plan's. It pays the
-  fee once and exactly, unless it lasted no seconds. A plan's prefixes are each given their own
-  destination's terms.
+- Apart from its fee, its cost is between what its billed seconds would cost if they were all peak
+  and if they were all off-peak.
+- Its destination is the one with the longest prefix that its number starts with, in whatever order
+  they're listed (10).
+- It has that destination's prices, minimum and increment, or the plan's minimum or increment where
+  the destination has none. It pays the connection fee once, unless it lasted no seconds.
 - With no number or no match, it's rated by the plan's own terms alone, and pays no fee (12).
 - Its period is the month of its start on the account's calendar when it's posted. Its plan is that
-  of the account's last change to have begun by that period, or its first plan if none has.
+  of the account's latest move in or before that month, or its first plan if there's no such move.
 
-The time zones' offsets are taken on trust. The order of a call's pieces is only tested, against a
-model that looks at every second. So is loading an account's zone, plan and changes of plan, and
-that posting and re-rating ask for the plan of each call's own account and period. Saving the
-prefixes whenever a plan changes, and looking up all that a call's number starts with, are only
-tested too.
+These hold of the zone, plans and prefixes that rating is given. That it's given the right ones for
+each call's account, month and number, and all of the prefixes that match, is only tested. So is the
+order of a call's pieces. The time zones' offsets are taken on trust.
 
 **Proved of a statement,** unless the code panics:
 - Adding or re-rating a call keeps its count of calls, its billed seconds and its total equal to the
-  sums over its calls (3). Either is only refused if the total would be too large.
+  sums over its calls (3). A call is only refused here if the total would be too large.
 - The amount due is that total rounded by the statement's rule, and is less than a cent from it (5).
-  The rule is the plan's at the first call. Later calls keep it, and re-rating takes the plan's anew.
+  Its rule is the one that the plan had at its first call, or at its last re-rating.
 - A call that's re-rated costs what a new one would under the same terms (6).
 
 **Proved of a batch,** given the accounts, rated ids and closed periods that were looked up:
@@ -148,21 +145,23 @@ tested too.
 - No id is rated twice, whether it was rated before or is repeated in the batch (4).
 - A call goes to its own account and period, and never to a closed one (7).
 - The records that are passed on to be saved are just those reported as rated. The receipt counts
-  those and the duplicates, and names every other.
+  those and the duplicates, and lists every other record as refused.
 
 The lookups, and saving the rows, are only tested.
 
 **Proved of the server:**
 - Apart from the library's own, only the functions that src/main lists write to the database.
 - Posting, re-rating, closing, reopening, correcting a plan or an account and changing an account's
-  plan each ask for the ledger's lock before they read the ledger. A period is only closed once a
-  query has found no re-rating of it under way (7) and, unless the request has `as_rated=true`,
-  another has counted no outdated statement (8). That the lock and those queries work is only tested.
-- Each of those lines up for the lock before it takes a database connection. That other requests
-  are served meanwhile is only tested.
-- A correction's time zone is only passed on to be saved if it's a known one.
-- Every route but /healthz needs a token, and every route that writes, outside /users, needs staff.
-  Finding a token's role, and keeping /users to the admin, are only tested.
+  plan all ask for one lock, so that they take turns. Each asks before it reads any calls, statements
+  or periods, and lines up for it before its transaction begins. That the lock works, and that other
+  requests are served meanwhile, are only tested.
+- A month is only closed after a check has found no re-rating of it under way (7). Unless the request
+  has `as_rated=true`, another has found no outdated statement (8). That those checks give the right
+  answers is only tested.
+- Correcting an account only saves a time zone that's known. For a new account, that's only tested.
+- Every route but /healthz needs a token, and every route that writes, outside /users, is for staff
+  alone. Who counts as staff is only tested, and so it isn't proved that finance can't write. Finding
+  a token's role, and keeping /users to the admin, are only tested too.
 
 **Checked at run time,** by Postgres before each commit, whichever route or program wrote the rows:
 - A statement's calls, billed seconds and total are the sums over its stored calls (3), and its
