@@ -1,5 +1,73 @@
 # Reviews
 
+## 2027-01-07, at dff7d09
+Two bugs, both with one very large account. No wrong amount, lost call or panic was found. The bug
+in the review below is still open, since no code has changed.
+
+Times are for the output of `stet build` or `stet run`, on four cores and Postgres 15 with its
+default settings.
+
+### Bug 1: re-rating a very large account never ends, and stops everyone's batches while it tries
+**Input.**
+1. Add the plan `p`, at 0.12 peak (08:00 to 18:00) and 0.06 off-peak, and put the accounts `big` and
+   `other` on it.
+2. Give `big` 8,000,001 two-minute peak calls in 2026-12, with UUIDs for ids. That's three calls a
+   second, as a wholesale customer might make. To save time all but one were inserted by SQL, with
+   the database's rules on, and then `vacuum analyze` was run.
+3. Correct the peak price to 0.20, and `POST /periods/2026-12/rerate`.
+4. Keep posting a batch of one call for `other`, in 2027-01.
+
+**Right answer.** December ends up `open`, with 3,200,000.40 due. README.md says that an account's
+calls have no limit, and rule 6 that a re-rating prices every call. README.md warns that batches get
+503 meanwhile, but not that the re-rating may never end.
+
+**What it did.** After exactly 30 minutes it threw its work away, and started again. The second try,
+on an otherwise idle machine, ended the same way. After that hour:
+- December was still `rerating`, with the old 1,920,000.24 due. No route showed a failure, though
+  the log did.
+- 28 of `other`'s batches had got 503, each after two minutes. They only went through in the few
+  seconds between tries.
+- `close?as_rated=true`, sent between tries, got 409 `period_rerating`. No route cancels a re-rating.
+
+Putting the old price back, between tries, let the third try finish in 23 minutes. So the month can
+be freed, but not at the corrected price. 700,000 calls were re-rated in 166 s, and the size at which
+this starts wasn't looked for.
+
+### Bug 2: listing a large statement's calls takes minutes or hours
+**Input.** Follow `next` through `GET /periods/2026-12/statements/big/calls?limit=500`.
+
+**Right answer.** A page takes about as long as one of a small statement does, so 700,000 calls take
+about 11 s. This is the only route that lists an account's calls, as for a disputed bill.
+
+**What it did.** A page of 500 gets slower as the statement grows.
+
+| The statement's calls | One page | All pages |
+|-|-|-|
+| 1,000 | 0.008 s | |
+| 700,000, all posted through the API | 0.08 to 0.10 s | 84 s |
+| 8,000,001, during bug 1's re-rating | 1.2 to 2.0 s | Hours, going by the first 8 of 16,001 |
+
+### For the owner to decide
+- **The sheet can put a `'` inside a name.** `a,=1+1` comes out as `a,'=1+1`, and so after a
+  semicolon, a tab or a line break. It guards against formulas, but README.md and NOTES.md only
+  speak of one before a name. `plain.csv` is exact.
+
+### What else was tried, and held
+- Upgrades from 66d9643 and 4094265, each killed partway through a re-rating. No amount changed, the
+  re-rating finished, old records were still duplicates, and the old build wouldn't start again.
+- A `pg_dump` taken during a re-rating, and restored. It finished with the same amount due.
+- 96 cuts of the server's database connections, among batches, corrections, closes and downloads.
+  Each batch was saved whole or not at all, as its reply said, and no download mixed two states.
+- 300 full batches waiting behind a re-rating. Reads, new accounts and plans, and removing a user
+  were each answered at once.
+- Every Unicode character in a name. `plain.csv` gave each back exactly, and NUL gets 400.
+- Week-long calls in 598 zones, over 2025's spring and autumn clock changes, against Python's pieces.
+- The months 1969-12 and 9000-01, a leap second, starts with nanoseconds posted twice, and ids such
+  as `+44`, `NULL` and `a..b` in paths, cursors and re-ratings.
+- Three months of 40,000 statements re-rated at once. A small month behind them took 2 s.
+- Posting, re-rating and the sheet in a month that Postgres hadn't analyzed, after 2.4 million
+  calls. None stalled as `destinations.csv` does.
+
 ## 2027-01-07, at 03b7796
 One bug, and it's about time. No wrong amount, lost call or panic was found.
 
