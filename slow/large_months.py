@@ -1,0 +1,46 @@
+#!/usr/bin/env python3
+"""Times the server on millions of calls. Each case needs an empty database, and takes minutes.
+
+    stet build && DATA=$(mktemp -d) kit/bin/with-database slow/large_months.py tmp/main CASE
+"""
+import os
+import sys
+import time
+
+sys.path.append(os.path.join(os.path.dirname(__file__), "..", "test"))
+from served import TERMS, Server, add_accounts, post, seed, send, sql
+
+
+def timed(job, most_seconds, action):
+    start = time.monotonic()
+    result = action()
+    seconds = time.monotonic() - start
+    print(f"{job}: {seconds:.3f} s", flush=True)
+    assert seconds <= most_seconds
+    return result
+
+
+def new_month():
+    """50,000 accounts have a year of history, and Postgres hasn't analyzed the month after it."""
+    add_accounts("select 'y-' || n from generate_series(0, 49999) n")
+    for month in range(1, 13):
+        seed(f"2024-{month:02}", "select id from account", 10)
+    sql("analyze statement, rated_call, rated_by, account")
+    for table in ["statement", "rated_call", "rated_by"]:
+        sql(f"alter table {table} set (autovacuum_enabled = false)")
+
+    timed("posting", 600, lambda: post(
+        "2025-01", [(f"call-{n}", f"y-{n % 50_000}") for n in range(500_000)]))
+    timed("closing", 5, lambda: send("POST", "/periods/2025-01/close"))
+    rows = timed("destinations.csv", 5, lambda: send("GET", "/periods/2025-01/destinations.csv"))
+    assert rows.splitlines()[1:] == sorted(
+        f"y-{n},,10,1200,2.400000,144000000" for n in range(50_000))
+    timed("plain.csv", 5, lambda: send("GET", "/periods/2025-01/plain.csv"))
+    timed("a statement", 0.05, lambda: send("GET", "/periods/2025-01/statements/y-25000"))
+
+
+CASES = {case.__name__: case for case in [new_month]}
+
+with Server(sys.argv[1]) as server:
+    send("POST", "/plans", {"id": "p", "terms": TERMS})
+    CASES[sys.argv[2]]()
