@@ -78,7 +78,8 @@ fn show_statement(
   found = error.found(tx.one<StatementRow>("""
     select * from {ledger.statements()} where period = {period} and account_id = {account_id}
     """))
-  destinations = spending.by_destination(edit tx, period, [account_id]).map(spent => SpentView {
+  spends = spending.by_destination(edit tx, period, account_id, account_id)
+  destinations = spends.map(spent => SpentView {
     destination: spent.destination,
     calls: spent.calls,
     billed_seconds: spent.billed_seconds,

@@ -88,7 +88,8 @@ fn download_destinations(_: SignedIn<Text>, edit tx: Tx, period: YearMonth) -> h
 
   // A row takes more memory than its text, so only some accounts' are read at a time.
   for some_ids in account_ids.chunks(100) {
-    for spent in spending.by_destination(edit tx, period, some_ids) {
+    (first, last) = (some_ids[0], some_ids[some_ids.size - 1])
+    for spent in spending.by_destination(edit tx, period, first, last) {
       sheet.write_row(cells_of(spent))
     }
   }

@@ -17,11 +17,13 @@ pub data Spent {
 
 pub Spent is Row
 
-pub fn by_destination(edit tx: Tx, period: YearMonth, account_ids: [Id]) -> List<Spent> {
+// For the accounts from `first` to `last`. They're a range, since in a month that Postgres hasn't
+// analyzed, it would look for a list of ids among all of the month's calls.
+pub fn by_destination(edit tx: Tx, period: YearMonth, first: Id, last: Id) -> List<Spent> {
   tx.all<Spent>("""
     select account_id, destination, count(*) as calls, sum(billed_seconds)::bigint as billed_seconds,
       sum(charge_ticks)::bigint as total_ticks
-    from {ledger.calls()} where period = {period} and account_id = any({account_ids})
+    from {ledger.calls()} where period = {period} and account_id between {first} and {last}
     group by account_id, destination order by account_id, destination collate "C" nulls first
     """)
 }
