@@ -8,7 +8,7 @@ import sys
 import time
 
 sys.path.append(os.path.join(os.path.dirname(__file__), "..", "test"))
-from served import TERMS, Server, add_accounts, post, seed, send, sql
+from served import TERMS, Server, add_accounts, pages, post, seed, send, sql
 
 
 def timed(job, most_seconds, action):
@@ -39,7 +39,23 @@ def new_month():
     timed("a statement", 0.05, lambda: send("GET", "/periods/2025-01/statements/y-25000"))
 
 
-CASES = {case.__name__: case for case in [new_month]}
+def seed_big(calls):
+    add_accounts("values ('big'), ('other')")
+    seed("2026-12", "select 'big'", calls)
+
+
+def listing():
+    seed_big(700_000)
+    calls, slowest, start = [], 0, time.monotonic()
+    for page, seconds in pages("/periods/2026-12/statements/big/calls"):
+        calls += [(call["started_at"], call["id"]) for call in page]
+        slowest = max(slowest, seconds)
+        assert time.monotonic() - start < 40, f"only {len(calls)} calls were listed in time"
+    print(f"all pages: {time.monotonic() - start:.1f} s, and the slowest: {slowest:.3f} s")
+    assert calls == sorted(set(calls)) and len(calls) == 700_000
+
+
+CASES = {case.__name__: case for case in [new_month, listing]}
 
 with Server(sys.argv[1]) as server:
     send("POST", "/plans", {"id": "p", "terms": TERMS})

@@ -42,3 +42,20 @@ test "a statement's total is the sum of the calls that are listed for it" {
     expect ann.get("/periods/2027-13/statements").status() == 404
   })
 }
+
+test "a statement's calls are listed by their starts, and then by their ids" {
+  with_server(() => {
+    (ann, noon) = (set_up(), "2026-12-10T12:00:00Z")
+    _ = post_calls(ann, [
+      record("c2", "acme", noon, 120),
+      record("c1", "acme", noon, 120),
+      record("c3", "acme", "2026-12-10T11:00:00Z", 120),
+    ])
+
+    path = "/periods/2026-12/statements/acme/calls?limit=2"
+    first = ann.get(path)
+    rest = ann.get("{path}&after={first.text_at("next")}")
+    expect first.text_at("items.0.id") == "c3" and first.text_at("items.1.id") == "c1"
+    expect rest.text_at("items.0.id") == "c2" and rest.int_at("items.size") == 1
+  })
+}

@@ -23,6 +23,18 @@ def send(method, path, body=None):
         return reply.read().decode() if path.endswith(".csv") else json.load(reply)
 
 
+def pages(path):
+    """Yields each of a list's pages, and the seconds that it took."""
+    query = ""
+    while True:
+        start = time.monotonic()
+        page = send("GET", path + query)
+        yield page["items"], time.monotonic() - start
+        if not page.get("next"):
+            return
+        query = f"?after={page['next']}"
+
+
 def sql(statements):
     return subprocess.run(
         ["psql", "-XqAt", os.environ["DATABASE_URL"], "-c", statements],
