@@ -4,7 +4,7 @@ there are, and whenever Postgres last analyzed them. Postgres does the counting,
 makes no difference."""
 import os
 
-from served import TERMS, Server, add_accounts, post, seed, send, sql, wait_until
+from served import TERMS, Server, add_accounts, pages, seed, send, sql, wait_until
 
 PROGRAM = os.environ["PROGRAM"]
 SMALL, EACH, BIG = 2000, 3, 12_000
@@ -43,6 +43,9 @@ def check_gets(path, calls):
 def check_month(period):
     check_gets(f"/periods/{period}/statements/small-1000", EACH)
     check_gets(f"/periods/{period}/statements/big", BIG)
+    check_gets(f"/periods/{period}/statements/small-1000/calls", EACH)
+    path = f"/periods/{period}/statements/big/calls"
+    check(path, BIG, lambda: list(pages(path)))
     with Server(PROGRAM):
         send("POST", f"/periods/{period}/close")
     check_gets(f"/periods/{period}/destinations.csv", SMALL * EACH + BIG)
