@@ -238,5 +238,15 @@ pub Migrations is db.Schema {
           primary key (period, account_id))
         """,
     ),
+
+    // The statement is one expression, so that only a query that spells it so can use this. In a
+    // month that it hasn't analyzed, Postgres might otherwise search it all for one call's id.
+    db.step(
+      "index_calls_in_order",
+      """
+        create index concurrently if not exists rated_call_in_order
+          on rated_call ((period || '/' || account_id), started_at, id)
+        """,
+    ),
   ]
 }

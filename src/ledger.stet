@@ -32,6 +32,21 @@ ClosedPeriods is tables.Shared { name = "closed_period" }
 pub fn statements() -> sql.Rows<Statements> { Statements.rows().read_only() }
 pub fn calls() -> sql.Rows<Calls> { Calls.rows().read_only() }
 
+// One statement's calls, by way of the index that has them in order of `started_at, id`.
+pub fn calls_of(key: StatementKey) -> sql.Rows<Calls> {
+  name = "{key.period}/{key.account_id}"
+  calls().where("period || '/' || account_id = {name}")
+}
+
+// For reading a page of `calls_of`. If Postgres took the statement for a small one, as it does any
+// that it hasn't analyzed, it would read and sort all of its calls for each page.
+pub fn without_sorting<R>(edit tx: Tx, read_page: fn(edit Tx) -> R fails error.Error) -> R {
+  _ = tx.one<Text>("select set_config('enable_sort', 'off', true)")
+  page = read_page(edit tx)
+  _ = tx.one<Text>("select set_config('enable_sort', 'on', true)")
+  page
+}
+
 // Every write begins with this, so writes take turns across all copies of the server, and what one
 // has read is still true when it commits. Batches share accounts, so as serializable transactions
 // they would keep conflicting and starting again. Each writer claims that it reads nothing sooner.

@@ -14,13 +14,13 @@ import ./money { Cents, Micros, Rounding }
 import ./numbers { CalledNumber }
 import ./paging { Paging }
 import ./spending
-import ./statement { RatedCall, Totals }
+import ./statement { RatedCall, StatementKey, Totals }
 import ./windows { Piece }
 
 pub fn add_routes(edit router: http.Router<Text>) {
   router.read("GET /periods/:period/statements", list_statements)
   router.query("GET /periods/:period/statements/:account_id", show_statement)
-  router.read("GET /periods/:period/statements/:account_id/calls", list_calls)
+  router.query("GET /periods/:period/statements/:account_id/calls", list_calls)
   router.read("GET /calls/:id", show_call)
 }
 
@@ -133,12 +133,16 @@ fn CallRow.view(self) -> CallView {
 
 fn list_calls(
   _: SignedIn<Text>,
+  edit tx: Tx,
   period: YearMonth,
   account_id: Id,
   paging: Paging,
 ) -> Page<CallView> {
-  rows = ledger.calls().where("period = {period} and account_id = {account_id}")
-  page = db.page<CallRow>(rows, "started_at, id", paging.page())
+  rows = ledger.calls_of(StatementKey { period, account_id })
+  page = ledger.without_sorting(
+    edit tx,
+    same => same.page<CallRow>(rows, "started_at, id", paging.page()),
+  )
   Page { items: page.items.map(row => row.view()), next: page.next }
 }
 
