@@ -3,12 +3,14 @@
 
     stet build && DATA=$(mktemp -d) kit/bin/with-database slow/large_months.py tmp/main CASE
 """
+import json
 import os
 import sys
 import time
+import urllib.error
 
 sys.path.append(os.path.join(os.path.dirname(__file__), "..", "test"))
-from served import TERMS, Server, add_accounts, pages, post, seed, send, sql
+from served import TERMS, Server, add_accounts, pages, post, seed, send, sql, wait_until
 
 
 def timed(job, most_seconds, action):
@@ -55,7 +57,68 @@ def listing():
     assert calls == sorted(set(calls)) and len(calls) == 700_000
 
 
-CASES = {case.__name__: case for case in [new_month, listing]}
+def december():
+    return send("GET", "/periods/2026-12")
+
+
+def correct_peak_price(price):
+    send("PUT", "/plans/p/terms", {**TERMS, "peak_price": price})
+
+
+def rerate_beside_batches(calls):
+    seed_big(calls)
+    correct_peak_price(0.20)
+    send("POST", "/periods/2026-12/rerate")
+    start, waits = time.monotonic(), []
+    while december()["status"] == "rerating":
+        sent = time.monotonic()
+        post("2027-01", [(f"other-{len(waits)}", "other")])
+        waits.append(time.monotonic() - sent)
+        assert waits[-1] < 30, f"a batch waited {waits[-1]:.0f} s"
+        time.sleep(0.5)
+    print(f"re-rating: {time.monotonic() - start:.0f} s, and the longest wait: {max(waits):.2f} s")
+    month = december()
+    assert (month["status"], month["amount_due"], month["outdated"]) == ("open", calls * 40 / 100, 0)
+
+
+def large_account():
+    rerate_beside_batches(700_000)
+
+
+def largest_account():
+    """This one takes most of an hour."""
+    rerate_beside_batches(8_000_001)
+
+
+def interrupted():
+    """A correction, a new call and a crash all come partway through one statement."""
+    def read_statement():
+        shown = send("GET", "/periods/2026-12/statements/big")
+        for figure in ["calls", "billed_seconds", "total_ticks"]:
+            assert sum(int(spent[figure]) for spent in shown["destinations"]) == int(shown[figure])
+        return shown
+
+    seed_big(700_000)
+    correct_peak_price(0.20)
+    send("POST", "/periods/2026-12/rerate")
+    wait_until(lambda: read_statement()["amount_due"] > 180_000)
+    try:
+        send("POST", "/periods/2026-12/close?as_rated=true")
+        assert False, "it closed"
+    except urllib.error.HTTPError as refusal:
+        assert (refusal.code, json.load(refusal)["code"]) == (409, "period_rerating")
+
+    correct_peak_price(0.30)
+    post("2026-12", [("late", "big")])
+    server.restart()
+    assert december()["status"] == "rerating"
+    wait_until(lambda: read_statement() and december()["status"] == "open", 900)
+    assert (december()["amount_due"], december()["outdated"]) == (420_000.60, 0)
+    assert sql("select count(*), charge_ticks from rated_call group by 2") == "700001|36000000"
+
+
+CASES = {case.__name__: case
+         for case in [new_month, listing, large_account, largest_account, interrupted]}
 
 with Server(sys.argv[1]) as server:
     send("POST", "/plans", {"id": "p", "terms": TERMS})

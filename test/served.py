@@ -71,6 +71,10 @@ class Server:
         self.process.kill()
         self.process.wait()
 
+    def restart(self):
+        self.__exit__()
+        self.__enter__()
+
 
 def add_accounts(ids):
     sql(f"insert into account select id, id, 'UTC', 'p' from ({ids}) as added (id)")
