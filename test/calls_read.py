@@ -4,10 +4,10 @@ there are, and whenever Postgres last analyzed them. Postgres does the counting,
 makes no difference."""
 import os
 
-from served import TERMS, Server, add_accounts, pages, seed, send, sql, wait_until
+from served import TERMS, Server, add_accounts, pages, post, seed, send, sql, wait_until
 
 PROGRAM = os.environ["PROGRAM"]
-SMALL, EACH, BIG = 2000, 3, 12_000
+SMALL, EACH, BIG = 1000, 3, 20_000
 SMALL_IDS = f"select 'small-' || n from generate_series(1, {SMALL}) n"
 wasteful = []
 
@@ -40,10 +40,31 @@ def check_gets(path, calls):
     check(path, 8 * calls, lambda: [send("GET", path) for _ in range(8)])
 
 
+def rerate(period):
+    send("POST", f"/periods/{period}/rerate")
+    wait_until(lambda: send("GET", f"/periods/{period}")["status"] == "open")
+
+
+def check_writes(period):
+    """Writes take turns, so none may take longer for a larger statement."""
+    late = [(f"{period}-{n}", "big") for n in range(8)]
+    check(f"posting in {period}", len(late), lambda: [post(period, [call]) for call in late])
+
+    with Server(PROGRAM):
+        send("PUT", "/plans/p/terms", {**TERMS, "peak_price": int(period[-2:])})
+    check(f"re-rating {period}", SMALL * EACH + BIG, lambda: rerate(period))
+    most = int(sql(f"""
+        select count(*) from rated_call where period = '{period}'
+        group by xmin::text order by 1 desc limit 1"""))
+    if most > 1000:
+        wasteful.append(f"re-rating {period} wrote {most} calls in one turn, more than any batch")
+
+
 def check_month(period):
-    check_gets(f"/periods/{period}/statements/small-1000", EACH)
+    check_writes(period)
+    check_gets(f"/periods/{period}/statements/small-500", EACH)
     check_gets(f"/periods/{period}/statements/big", BIG)
-    check_gets(f"/periods/{period}/statements/small-1000/calls", EACH)
+    check_gets(f"/periods/{period}/statements/small-500/calls", EACH)
     path = f"/periods/{period}/statements/big/calls"
     check(path, BIG, lambda: list(pages(path)))
     with Server(PROGRAM):
