@@ -248,5 +248,75 @@ pub Migrations is db.Schema {
           on rated_call ((period || '/' || account_id), started_at, id)
         """,
     ),
+
+    // Each statement's totals equal the sums over its calls, and go on doing so if every
+    // transaction moves both by as much. That takes no longer to check for a large statement.
+    // `imbalance` has the differences so far, and only has rows inside a transaction. Calls are
+    // never deleted.
+    db.step(
+      "check_totals_by_difference",
+      """
+        create unlogged table imbalance (
+          period text not null,
+          account_id text not null,
+          calls numeric not null,
+          billed_seconds numeric not null,
+          ticks numeric not null,
+          primary key (period, account_id));
+
+        create function tip(period text, account_id text, calls numeric, seconds numeric, ticks numeric)
+        returns void language plpgsql as $$ begin
+          insert into imbalance as so_far values ($1, $2, $3, $4, $5)
+          on conflict on constraint imbalance_pkey do update set calls = so_far.calls + $3,
+            billed_seconds = so_far.billed_seconds + $4, ticks = so_far.ticks + $5;
+        end $$;
+
+        create function weigh_statement() returns trigger language plpgsql
+        set search_path from current as $$ begin
+          if tg_op <> 'INSERT' then
+            perform tip(old.period, old.account_id, -old.calls, -old.billed_seconds, -old.total_ticks);
+          end if;
+          if tg_op <> 'DELETE' then
+            perform tip(new.period, new.account_id, new.calls, new.billed_seconds, new.total_ticks);
+          end if;
+          return null;
+        end $$;
+
+        create function weigh_calls() returns trigger language plpgsql
+        set search_path from current as $$ begin
+          if tg_op = 'INSERT' then
+            perform tip(period, account_id, -count(*), -sum(billed_seconds), -sum(charge_ticks))
+            from new_calls group by period, account_id;
+          else
+            perform tip(period, account_id, sum(sign), sum(sign * billed_seconds), sum(sign * charge_ticks))
+            from (select 1 as sign, * from old_calls union all select -1, * from new_calls) as changed
+            group by period, account_id;
+          end if;
+          return null;
+        end $$;
+
+        create function check_balance() returns trigger language plpgsql
+        set search_path from current set enable_seqscan = off as $$ declare is_balanced boolean; begin
+          delete from imbalance where period = new.period and account_id = new.account_id
+          returning (calls, billed_seconds, ticks) = (0, 0, 0) into is_balanced;
+          if is_balanced is not true then
+            raise using errcode = '23R01', constraint = tg_name,
+              message = 'the transaction would break the rule ' || tg_name;
+          end if;
+          return null;
+        end $$;
+
+        create trigger weigh_statement after insert or update or delete on statement
+          for each row execute function weigh_statement();
+        create trigger weigh_added_calls after insert on rated_call
+          referencing new table as new_calls for each statement execute function weigh_calls();
+        create trigger weigh_changed_calls after update on rated_call
+          referencing old table as old_calls new table as new_calls
+          for each statement execute function weigh_calls();
+        create constraint trigger totals_are_sums_of_calls after insert on imbalance
+          initially deferred for each row execute function check_balance()
+        """,
+    ),
+    db_rules.drop("totals_are_sums_of_calls"),
   ]
 }

@@ -33,9 +33,51 @@ test "the database refuses totals that aren't the sums over their calls" {
     expect broken_rule(["update statement set calls = calls + 1"]) == sums
     expect broken_rule(["update rated_call set charge_ticks = 0"]) == sums
     expect broken_rule(["update rated_call set billed_seconds = 0"]) == sums
-    expect broken_rule(["delete from rated_call"]) == sums
+    expect broken_rule(["delete from rated_call"]) == "call_is_never_deleted"
     expect broken_rule(["update rated_call set charge_ticks = charge_ticks"]) is none
     expect totals() == ["2027-01 acme 1 0.06"]
+  })
+}
+
+type Customer = acme | berlin
+type Figure = calls | seconds | ticks
+
+// Adds one to a figure, of a statement or else of its calls.
+data Nudge { customer: Customer, figure: Figure, is_of_statement: Bool }
+
+fn Nudge.statement(self) -> sql.Statement {
+  id = @customer.name
+  match (@figure, @is_of_statement) {
+    (:calls, true) => "update statement set calls = calls + 1 where account_id = {id}"
+    (:seconds, true) =>
+      "update statement set billed_seconds = billed_seconds + 1 where account_id = {id}"
+    (:ticks, true) => "update statement set total_ticks = total_ticks + 1 where account_id = {id}"
+    (:calls, false) => """
+      insert into rated_call select count(*), '2027-01', {id}, now(), 0, 0, '[]', 0, 0, 0
+      from rated_call
+      """
+    (:seconds, false) => "update rated_call set billed_seconds = billed_seconds + 1 where id = {id}"
+    (:ticks, false) => "update rated_call set charge_ticks = charge_ticks + 1 where id = {id}"
+  }
+}
+
+test "a change to a total is only balanced by the same change to its own calls" {
+  with_server(() => {
+    _ = post_calls(set_up(), Customer.all.map(one => record(one.name, one.name, noon, 60)))
+    nudges = Customer.all.flat_map(customer => Figure.all.flat_map(figure => {
+      [true, false].map(is_of_statement => Nudge { customer, figure, is_of_statement })
+    }))
+
+    for first in nudges {
+      for second in nudges {
+        is_balanced = second == Nudge { ..first, is_of_statement: not first.is_of_statement }
+        expect broken_rule([first.statement(), second.statement()])
+          == if is_balanced { none } else { "totals_are_sums_of_calls" }
+      }
+    }
+
+    expect totals() == ["2027-01 acme 3 0.06", "2027-01 berlin 3 0.06"]
+    expect test_db.rows("select 1 from imbalance").is_empty()
   })
 }
 
