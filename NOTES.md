@@ -15,7 +15,8 @@
    minimum.
 2. A call's pieces add up to its billed seconds, and each second of it is charged at the price of
    the window that it fell in.
-3. An account's period total equals the sum of its rated calls' charges.
+3. An account's period total equals the sum of its rated calls' charges, even partway through a
+   re-rating or after a crash.
 4. Nobody is charged twice: posting a record whose id is already rated leaves every total unchanged.
 5. Money is rounded once, when a period's total becomes the amount due, and by less than a cent.
 6. Re-rating prices every call of the period by its plan as it now stands, and loses or adds none.
@@ -30,6 +31,8 @@
 12. A call with no destination costs exactly what it would under a plan that has none.
 13. Correcting an account by itself changes no call's charge and no amount due.
 14. A rated call never moves to another month.
+15. A re-rating finishes whatever an account's size, in time roughly in proportion to its calls, and
+    no other write waits more than 30 seconds for it.
 
 ## Other rules
 - The seconds that rounding up adds go in the call's last piece, so a call that ends just before a
@@ -40,7 +43,6 @@
 - A period is a calendar month, on the clock of the account's time zone, which the windows follow
   too. A call belongs wholly to the month in which it starts, by the zone of when it's posted.
 - A closed period refuses late calls and re-rating until staff reopen it.
-- A correction or a move during a re-rating is accepted, and the accounts concerned are done again.
 - A window includes its start and not its end, and applies every day. Windows may overlap. One that
   starts and ends at the same time is refused, and a plan with none has only its off-peak price.
 - Windows follow the wall clock through a change of daylight saving time.
@@ -77,10 +79,15 @@
   reopened, changes that were made while it was closed count too.
 - Statements from before `outdated` was kept count as outdated. A month that was closed by then
   shows 0 until it's reopened.
-- Re-rating goes a statement at a time. A statement that fails is tried until it succeeds, and its
-  period can't close until then. Asking again repeats only the statements that were done or in hand.
-- Batches, corrections, changes of plan and changes to a period wait for the statement in hand. After
-  two minutes they get 503, and can be sent again. Other requests don't wait for them.
+- Re-rating saves up to 1,000 of a statement's calls at a time, in order of their starts, and goes on
+  from there after a restart. Meanwhile the statement has calls at both terms, and the new rounding
+  rule. It awaits re-rating, and stays outdated if it was, until all of them are done.
+- A statement that fails is tried until it succeeds, and its period can't close until then.
+- Asking for a re-rating again repeats the statements that were done, and sends one that's partway
+  back to its first call. So does a correction or a move, for the accounts concerned.
+- Batches, corrections, changes of plan and changes to a period take turns with each other, and with
+  each 1,000 calls of a re-rating. One that has had no turn in two minutes gets 503, and can be sent
+  again. Other requests don't wait for them.
 - A write that's already waiting when its user is removed still goes through.
 - There's one currency. A price has up to six places and is at most 1,000 a minute. A call lasts at
   most seven days and starts in 1970 to 8999. A minimum or an increment is at most a day, and a plan

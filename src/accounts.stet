@@ -17,7 +17,7 @@ pub fn add_routes(edit router: http.Router<Text>) {
   router.read("GET /accounts/:id", show_account)
   router.query("GET /accounts/:id/plan-changes", list_plan_changes)
 
-  // These may have to wait while a large statement is re-rated.
+  // These may have to wait for the ledger.
   router.with(http.Options { time_limit: 2m }, group => {
     group.write("PATCH /accounts/:id", correct_account)
     group.write("PUT /accounts/:id/plan-changes/:first_period", change_plan)

@@ -318,5 +318,21 @@ pub Migrations is db.Schema {
         """,
     ),
     db_rules.drop("totals_are_sums_of_calls"),
+
+    // An older build would change the terms of a statement that's half re-rated, and not send it
+    // back to its first call, so it mustn't start.
+    db.step(
+      "create_awaiting",
+      """
+        create table awaiting (
+          period text not null,
+          account_id text not null,
+          next_page text,
+          primary key (period, account_id));
+        insert into awaiting (period, account_id)
+        select distinct owner, value::jsonb ->> 'account_id' from st_jobs
+        where queue = 'reratings' and status <> 'done'
+        """,
+    ).block_rollback(),
   ]
 }

@@ -17,7 +17,7 @@ import ./ids { Id }
 import ./numbers { CalledNumber }
 import ./rates
 import ./rating { Terms }
-import ./statement { Entry, Record, StatementKey }
+import ./statement { Entry, Record, StatementKey, Tariff }
 import ./tariffs { Tariffs }
 
 pub type Statements {}
@@ -52,8 +52,8 @@ pub fn without_sorting<R>(edit tx: Tx, read_page: fn(edit Tx) -> R fails error.E
 // they would keep conflicting and starting again. Each writer claims that it reads nothing sooner.
 fn take_turn(edit tx: Tx) { tx.must_change("update ledger_turn set turns = turns + 1") }
 
-// The transaction for any of this module's writes. Re-rating a large statement can hold the lock
-// for minutes, so a server's writes line up here, and only the first of them has a connection.
+// The transaction for any of this module's writes. Many may be waiting for the lock, so a server's
+// writes line up here, and only the first of them has a connection.
 pub fn transaction<R>(write: marks.Change<Tx, R>) -> R {
   slots.run_when_free("ledger", () => 1, 2m, () => db.transaction(write))
     else fail error.unavailable("the ledger was busy for too long")
@@ -181,7 +181,18 @@ pub fn correct_name(edit tx: Tx, account_id: Id, name: Str) {
 }
 
 // ## Re-rating
-// The statements that are waiting to be re-rated. A job's owner is its period.
+// The statements that await re-rating. Each one's calls before `next_page` are at the newest terms.
+pub type Awaiting {}
+Awaiting is tables.Shared { name = "awaiting" }
+
+data Progress is Row { next_page: Text? }
+
+fn awaiting(key: StatementKey) -> sql.Writable<Awaiting, sql.Everyone> {
+  Awaiting.rows().where("period = {key.period} and account_id = {key.account_id}")
+}
+
+// Each of those statements has a job, which goes on until its row has gone. Its owner is the
+// period.
 pub data Reratings {}
 
 pub Reratings is jobs_sql.Queue<Text> {
@@ -190,18 +201,11 @@ pub Reratings is jobs_sql.Queue<Text> {
 }
 
 pub fn awaiting_rerating(edit tx: Tx, period: YearMonth) -> Int {
-  row.required(tx.one<Int>("""
-    select count(distinct value) from st_jobs
-    where queue = 'reratings' and owner = {period} and status <> 'done'
-    """))
+  row.required(tx.one<Int>("select count(*) from {Awaiting.rows()} where period = {period}"))
 }
 
-// Every job asks this, so it stops at the first that it finds.
 fn is_being_rerated(edit tx: Tx, period: YearMonth) -> Bool {
-  tx.one<Int>("""
-    select 1 from st_jobs where queue = 'reratings' and owner = {period} and status <> 'done' limit 1
-    """)
-    is not none
+  awaiting_rerating(edit tx, period) > 0
 }
 
 pub fn start_rerating(edit tx: Tx, period: YearMonth) {
@@ -215,51 +219,66 @@ pub fn start_rerating(edit tx: Tx, period: YearMonth) {
   queue_for_rerating(edit tx, statements().where("period = {period}"))
 }
 
-// A job that's still waiting will read the newest terms, so its statement needs no other. One
-// that's running may have saved its work already.
 fn queue_for_rerating(edit tx: Tx, rows: sql.Rows<Statements>) {
-  keys = tx.all<StatementKey>("""
-    select period, account_id from {rows}
-    except select owner, value::jsonb ->> 'account_id' from st_jobs
-      where queue = 'reratings' and status = 'waiting'
+  added = tx.execute_all<StatementKey>("""
+    insert into {Awaiting.rows()} (period, account_id) select period, account_id from {rows}
+    on conflict (period, account_id) do nothing returning period, account_id
     """)
-  for key in keys { Reratings {}.add(edit tx, "{key.period}", key) }
+  for key in added { Reratings {}.add(edit tx, "{key.period}", key) }
+
+  // The others have jobs already, and go back to their first call. A plain update would need a
+  // join, which Postgres may plan for one row of each table, when it hasn't analyzed them.
+  tx.execute("""
+    insert into {Awaiting.rows()} (period, account_id) select period, account_id from {rows}
+    on conflict (period, account_id) do update set next_page = null
+      where awaiting.next_page is not null
+    """)
 }
 
-pub fn rerate(edit tx: Tx, key: StatementKey) {
+// Re-rates a statement's next page of calls, and returns whether it's done. A page is no larger
+// than a batch, so other writes wait no longer for one. A call that's posted between pages may be
+// passed over, but it has the newest terms already.
+pub fn rerate_page(edit tx: Tx, key: StatementKey, limit: Int = 1000) -> Bool {
   claim before Db.tx_read { take_turn returned _ }
 
   take_turn(edit tx)
 
-  // This is a server that froze, and has woken after another did its job. The period may have
-  // closed since, or its plan changed, and then this statement alone would get the new terms.
-  if not is_being_rerated(edit tx, key.period) { return }
+  // There's no row if this server froze, and has woken after another did its job. The period may
+  // have closed since, or its plan changed, and then this statement alone would get the new terms.
+  progress = tx.one<Progress>("select next_page from {awaiting(key)}") else return true
+  wanted = db.PageRequest { after: progress.next_page, limit }
+  page = without_sorting(
+    edit tx,
+    same => same.page<CallToRerate>(calls_of(key), "started_at, id", wanted),
+  )
 
   known = tariffs.load(edit tx, [key.account_id])
-  tariff = known.tariff(key.account_id, key.period)
-  var after: Text? = none
-  loop {
-    rows = calls().where("period = {key.period} and account_id = {key.account_id}")
-    page = tx.page<CallToRerate>(rows, "id", db.PageRequest { after, limit: 1000 })
-    matching = rates.load(
-      edit tx,
-      page.items.filter_map(call => (copy tariff.plan_id, copy try call.called_number)),
-    )
-    _ = db_group.update_each(
-      edit tx,
-      page.items,
-      Entry {},
-      (entry, groups, call) => declare(edit entry, edit groups, key, call.id),
-      (entry, _) => entry.rerate(tariff, matching),
-    )
-
-    after = page.next else break
+  rerate_calls(edit tx, key, page.items, known.tariff(key.account_id, key.period))
+  if page.next is some(next) {
+    tx.must_change("update {awaiting(key)} set next_page = {next}")
+    return false
   }
 
   mark_up_to_date(edit tx, [key], known)
+  tx.must_change("delete from {awaiting(key)}")
+  true
 }
 
-data CallToRerate is Row { id: Id, called_number: CalledNumber? }
+fn rerate_calls(edit tx: Tx, key: StatementKey, listed: [CallToRerate], tariff: Tariff) {
+  matching = rates.load(
+    edit tx,
+    listed.filter_map(call => (copy tariff.plan_id, copy try call.called_number)),
+  )
+  _ = db_group.update_each(
+    edit tx,
+    listed,
+    Entry {},
+    (entry, groups, call) => declare(edit entry, edit groups, key, call.id),
+    (entry, _) => entry.rerate(tariff, matching),
+  )
+}
+
+data CallToRerate is Row { id: Id, started_at: Moment, called_number: CalledNumber? }
 
 // ## Changing what calls are rated by
 data SavedTerms is Row { terms: json.AsText<Terms>, destinations: json.AsText<Destinations> }
@@ -348,7 +367,7 @@ pub fn correct_zone(edit tx: Tx, account_id: Id, time_zone: Str) {
 fn restart_reratings(edit tx: Tx, account_ids: [Id]) {
   queue_for_rerating(edit tx, statements().where("""
     account_id = any({account_ids})
-      and period in (select owner from st_jobs where queue = 'reratings' and status <> 'done')
+      and period = any(array(select distinct period from {Awaiting.rows()}))
     """))
 }
 

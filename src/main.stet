@@ -28,7 +28,7 @@ claim never uses Db.write except [
   ledger.close,
   ledger.reopen,
   ledger.start_rerating,
-  ledger.rerate,
+  ledger.rerate_page,
   ledger.correct_plan,
   ledger.change_plan,
   ledger.correct_name,

@@ -1,4 +1,4 @@
-// What callers see while a large statement is re-rated, and so holds the ledger's lock.
+// What callers see if a re-rating stalls while it holds the ledger's lock.
 import keys
 import tasks
 import server/db

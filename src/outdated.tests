@@ -2,16 +2,20 @@
 import keys
 import sql
 import tasks
+import time
 import server/db { Schema }
-import server/scenarios { Reply, TestClient, wait }
+import server/jobs_sql { Queue }
+import server/scenarios { Reply, TestClient, start, wait }
 import server/test_db
 import ./database
+import ./ledger { Reratings }
 import ./main
 import ./scene {
   add_december_caller, add_user, await_rerating, execute, flat_terms, post_calls, post_plan, record,
   set_up_december, set_up_world, call_to, test_keys, with_destinations, with_server, world,
   world_destinations, world_terms,
 }
+import ./statement { StatementKey }
 
 with scenarios, Keys, keys.KeyChecks = test_keys()
 
@@ -251,6 +255,22 @@ test "statements from before they were tracked are outdated, unless their month 
 
     expect summary(ann.post("/periods/2026-11/close", "")) == "closed 1.20 0"
     expect summary(ann.post("/periods/2026-11/reopen", "")) == "open 1.20 1"
+  })
+}
+
+test "a re-rating that an earlier release began is finished" {
+  steps = database.Migrations.steps[..22]
+  test_db.run(main.main, steps, autostart: false, inserts: [saved_earlier], () => {
+    key = StatementKey { period: time.YearMonth { year: 2026, month: 12 }, account_id: "bob" }
+    with db.Pool = db.new_pool(), db.Db = test_db.of_scene() {
+      db.transaction(tx => for _ in 0..2 { Reratings {}.add(edit tx, "2026-12", key) })
+    }
+
+    start([])
+    wait(1m)  // for its migrations
+    ann = add_user("ann", "staff")
+    await_rerating(ann, "2026-12")
+    expect december(ann) == "open 1.20 0"
   })
 }
 

@@ -12,7 +12,7 @@ import ./money { Cents }
 pub fn add_routes(edit router: http.Router<Text>) {
   router.query("GET /periods/:period", show_period)
 
-  // These may have to wait while a large statement is re-rated.
+  // These may have to wait for the ledger.
   router.with(http.Options { cpu: 5s, time_limit: 2m }, group => {
     group.write("POST /periods/:period/rerate", rerate)
     group.write("POST /periods/:period/close", close)

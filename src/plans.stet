@@ -25,7 +25,7 @@ pub fn add_routes(edit router: http.Router<Text>) {
     group.read("GET /plans", list_plans)
   })
 
-  // This may have to wait while a large statement is re-rated.
+  // This may have to wait for the ledger.
   router.with(http.Options { max_body, cpu: 5s, time_limit: 2m }, group => {
     group.write("PUT /plans/:id/terms", correct_plan)
   })

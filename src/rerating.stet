@@ -1,5 +1,5 @@
 // Re-rates a period in the background, since it may have millions of calls. There's a job for each
-// statement, so one is never half re-rated, and batches get their turns in between.
+// statement, which does a page of calls at each try, so other writes and jobs get turns in between.
 import tasks
 import server/jobs
 import server/jobs_sql { Queue }
@@ -20,5 +20,6 @@ pub fn run() {
 }
 
 fn rerate(_period: Text, job: jobs.Job<StatementKey>) {
-  ledger.transaction(tx => ledger.rerate(edit tx, job.value))
+  is_done = ledger.transaction(tx => ledger.rerate_page(edit tx, job.value))
+  if not is_done { fail jobs.again_in(0s) }
 }

@@ -64,12 +64,7 @@ test "a job that runs late leaves a period alone, whether it's closed or open" {
       expect ann.post("/periods/2027-01/close?as_rated=true", "").status() == 200
     }
 
-    key = StatementKey { period: time.YearMonth { year: 2027, month: 1 }, account_id: "acme" }
-
-    with db.Pool = db.new_pool(), db.Db = test_db.of_scene() {
-      db.transaction(tx => ledger.rerate(edit tx, key))
-    }
-
+    expect rerate_one_call()
     expect totals() == before
     expect ann.post("/periods/2027-01/reopen", "").int_at("outdated") == 2
   })
@@ -304,8 +299,8 @@ test "whatever interrupts a re-rating, its work doesn't pile up, and it ends at 
           }
         }
 
-        // One may have begun before the change, and so need another to follow it. One that a crash
-        // cut short counts as running until its lease ends.
+        // One may have saved its last page before the change, and so need another to follow it. One
+        // that a crash cut short counts as running until its lease ends.
         expect most_jobs() <= 2 + interruptions[..at].count(earlier => earlier == :crash)
       }
     })
@@ -313,5 +308,132 @@ test "whatever interrupts a re-rating, its work doesn't pile up, and it ends at 
     expect totals() == Customer.all.map(
       customer => "2027-01 {customer.name} 1 0.{prices[Int(plans[Int(customer)])].zero_pad(2)}"
     )
+  })
+}
+
+// ## Partway through a statement
+const acme_january = StatementKey {
+  period: time.YearMonth { year: 2027, month: 1 },
+  account_id: "acme",
+}
+
+// Does a job's next page, and returns whether that was its last.
+fn rerate_one_call() -> Bool {
+  with db.Pool = db.new_pool(), db.Db = test_db.of_scene() {
+    db.transaction(tx => ledger.rerate_page(edit tx, acme_january, limit: 1))
+  }
+}
+
+// Gives acme four calls, doubles their price, and re-rates the first two. Its job fails on the
+// last, so only `rerate_one_call` gets any further.
+fn set_up_half_rerated() -> TestClient {
+  ann = set_up()
+  _ = post_calls(ann, ["a", "b", "c", "last"].map(id => record(id, "acme", noon, 60)))
+  _ = ann.put("/plans/night/terms", night_terms.replace("0.06", "0.12"))
+  execute("alter table rated_call add constraint jam check (id <> 'last') not valid")
+  expect ann.post("/periods/2027-01/rerate", "").status() == 202
+  for _ in 0..2 { expect not rerate_one_call() }
+  expect totals() == ["2027-01 acme 4 0.36"]
+  ann
+}
+
+fn finish_rerating(ann: TestClient) {
+  execute("alter table rated_call drop constraint jam")
+  move_clock(1m)  // to the failed job's next try
+  await_rerating(ann, "2027-01")
+  expect ann.post("/periods/2027-01/close", "").status() == 200
+}
+
+test "a restart doesn't send a statement back to its first call" {
+  with_server(() => {
+    ann = set_up_half_rerated()
+    kill()
+    start([])
+    expect not rerate_one_call() and totals() == ["2027-01 acme 4 0.42"]
+    finish_rerating(ann)
+    expect totals() == ["2027-01 acme 4 0.48"]
+  })
+}
+
+// The calls that are there already start on the 10th.
+type Day = Int where 9 <= it <= 11
+
+type Step =
+  | page
+  | post(Day)
+  | rerate
+  | correct(PlanName, Price)
+  | move(PlanName)
+  | other_zone
+  | crash
+
+test "whatever comes between a statement's pages, it adds up, and ends at the newest terms" (
+  steps: [Step; 8],
+) {
+  set_time_limit(5m)
+  with_server(() => {
+    ann = set_up_half_rerated()
+    _ = post_plan(ann, "other", night_terms.replace("0.06", "0.09"))
+    var prices = [12, 9], plan = PlanName.night, is_in_auckland = false, calls = 4
+    for step in steps {
+      match step {
+        :page => _ = rerate_one_call() catch _ { false }  // It fails if it comes to the last call.
+        :post(day) => {
+          started_at = "2027-01-{day.zero_pad(2)}T12:00:00Z"
+          calls += post_calls(ann, [record("{calls}", "acme", started_at, 60)]).int_at("rated")
+        }
+        :rerate => _ = ann.post("/periods/2027-01/rerate", "")
+        :correct(corrected, price) => {
+          _ = ann.put("/plans/{corrected.name}/terms", night_terms.replace("0.06", "0.{price}"))
+          prices[Int(corrected)] = price
+        }
+        :move(next) => {
+          _ = ann.put("/accounts/acme/plan-changes/2027-01", "\{\"plan_id\":\"{next.name}\"}")
+          plan = next
+        }
+        :other_zone => {
+          is_in_auckland = not is_in_auckland
+          zone = if is_in_auckland { "Pacific/Auckland" } else { "UTC" }
+          correct_account(ann, "acme", "time_zone", zone)
+        }
+        :crash => {
+          kill()
+          start([])
+        }
+      }
+
+      january = ann.get("/periods/2027-01")
+      expect january.int_at("awaiting_rerating") == 1 and january.int_at("outdated") == 1
+      expect ann.post("/periods/2027-01/close?as_rated=true", "").status() == 409
+      expect totals()[0].starts_with("2027-01 acme {calls} ")
+    }
+
+    // Noon in UTC is peak time in Auckland.
+    finish_rerating(ann)
+    (band, cents) = if is_in_auckland { ("peak", 12) } else { ("off_peak", prices[Int(plan)]) }
+    expect test_db.rows("""
+      select concat_ws(' ', count(*), pieces -> 0 ->> 'band', charge_ticks)
+      from rated_call group by pieces, charge_ticks
+      """)
+      == [[some("{calls} {band} {cents * 600_000}")]]
+  })
+}
+
+test "a job saves each page as it goes, and one that's stuck doesn't hold up another month" {
+  set_time_limit(5m)
+  with_server(() => {
+    ann = set_up()
+    _ = post_calls(ann, List.filled_by(1000, n => record("{n}", "acme", noon, 60)))
+    _ = post_calls(ann, [
+      record("last", "acme", noon, 60),
+      record("later", "acme", "2027-02-10T12:00:00Z", 60),
+    ])
+    _ = ann.put("/plans/night/terms", half_dollar_terms)
+    execute("alter table rated_call add constraint jam check (id <> 'last') not valid")
+    for period in ["2027-01", "2027-02"] { _ = ann.post("/periods/{period}/rerate", "") }
+    wait(5s)
+    expect totals() == ["2027-01 acme 1001 500.06", "2027-02 acme 1 0.50"]
+    finish_rerating(ann)
+    expect totals()[0] == "2027-01 acme 1001 500.50"
   })
 }
