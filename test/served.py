@@ -99,10 +99,10 @@ def seed(period, account_ids, count):
           ({account_ids}) as seeded (id)""")
 
 
-def post(period, calls):
-    """Posts a two-minute peak call for each pair of a call's id and an account's."""
+def post(period, calls, seconds=120):
+    """Posts a call at noon for each pair of a call's id and an account's."""
     for at in range(0, len(calls), 1000):
         records = [
             {"id": id, "account_id": account_id, "started_at": f"{period}-10T12:00:00Z",
-             "duration_seconds": 120} for id, account_id in calls[at:at + 1000]]
+             "duration_seconds": seconds} for id, account_id in calls[at:at + 1000]]
         assert send("POST", "/calls", {"records": records})["rated"] == len(records)
