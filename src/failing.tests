@@ -1,0 +1,116 @@
+// Which accounts a month lists as `failing`.
+import json
+import keys
+import server/scenarios { TestClient, becomes_true, kill, move_clock, start, wait }
+import server/test_db
+import ./scene {
+  add_december_caller, await_rerating, execute, flat_terms, post_calls, record, set_up_december,
+  test_keys, with_server,
+}
+
+with scenarios, Keys, keys.KeyChecks = test_keys()
+
+fn failing(ann: TestClient, period: Str = "2026-12") -> Text {
+  ann.get("/periods/{period}").json_at("failing")
+}
+
+// Has the database refuse to save the calls of any account in the table `jammed`.
+fn set_up_jams() {
+  execute("create table jammed (id text)")
+  execute("""
+    create function is_jammed(text) returns boolean language sql
+    as 'select $1 in (select id from jammed)'
+    """)
+  execute("alter table rated_call add constraint jam check (not is_jammed(account_id))")
+}
+
+// These are in the order of their statements.
+table Customer | id: Str {
+  acme         | "acme-1"
+  bob          | "bob"
+}
+
+type Event = jam(Customer) | free(Customer) | rerate | crash
+
+test "whatever happens, a month lists just the accounts that keep its re-rating from ending" (
+  events: [Event; 8],
+) {
+  set_time_limit(5m)
+  with_server(() => {
+    ann = set_up_december()
+    _ = post_calls(ann, [record("later", "bob", "2027-01-10T12:00:00Z", 60)])
+    set_up_jams()
+    var jammed = Set<Customer>(), stuck = List<Customer>()
+    for at, event in events {
+      listed = failing(ann)
+      match event {
+        :jam(customer) => {
+          execute("insert into jammed values ({customer.id})")
+          jammed.add(customer)
+        }
+        :free(customer) => {
+          execute("delete from jammed where id = {customer.id}")
+          _ = jammed.swap_remove(customer)
+        }
+        :rerate => {
+          _ = ann.put("/plans/flat/terms", flat_terms("{at}"))
+          expect ann.post("/periods/2026-12/rerate", "").json_at("failing") == listed
+          stuck = Customer.all.map(customer => customer)
+        }
+        :crash => {
+          kill()
+          start([])
+          expect failing(ann) == listed
+        }
+      }
+
+      move_clock(1m)  // to each failed job's next try
+      wait(5s)
+      stuck.retain(customer => jammed.has(customer))
+      expect failing(ann) == json.encode(stuck.map(customer => "{customer.id}"))
+      expect (ann.get("/periods/2026-12").text_at("status") == "open") == stuck.is_empty()
+      expect failing(ann, "2027-01") == "[]"
+    }
+  })
+}
+
+test "a month lists the first 100 that are failing, in the order of its statements" {
+  set_time_limit(5m)
+  with_server(() => {
+    ann = set_up_december()
+    execute("insert into account select n, 'A', 'UTC', 'flat' from generate_series(0, 99) n")
+    _ = post_calls(ann, List.filled_by(100, n => record("{n}", "{n}", "2026-12-10T12:00:00Z", 60)))
+    set_up_jams()
+    execute("insert into jammed select id from account where id <> '0'")
+    _ = ann.put("/plans/flat/terms", flat_terms("0.12"))
+    expect ann.post("/periods/2026-12/rerate", "").json_at("failing") == "[]"
+
+    statements = ann.get("/periods/2026-12/statements")
+    expected = List.filled_by(100, n => statements.text_at("items.{n + 1}.account_id"))
+    expect becomes_true(5m, () => {
+      test_db.rows("select 1 from st_jobs where last_error is null").is_empty()
+    })
+
+    expect failing(ann) == json.encode(expected)
+  })
+}
+
+test "a try that a crash cut short hasn't failed" {
+  set_time_limit(5m)
+  with_server(() => {
+    ann = set_up_december()
+    _ = ann.put("/plans/flat/terms", flat_terms("0.12"))
+    _ = ann.post("/periods/2026-12/rerate", "")
+    wait(100ms)
+    kill()
+    expect test_db.rows("select 1 from st_jobs where status = 'running'").size == 1
+    start([])
+    while ann.get("/periods/2026-12").text_at("status") == "rerating" {
+      expect failing(ann) == "[]"
+    }
+
+    for action in ["close", "reopen"] {
+      expect ann.post("/periods/2026-12/{action}", "").json_at("failing") == "[]"
+    }
+  })
+}
