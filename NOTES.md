@@ -82,7 +82,9 @@
 - Re-rating saves up to 1,000 of a statement's calls at a time, in order of their starts, and goes on
   from there after a restart. Meanwhile the statement has calls at both terms, and the new rounding
   rule. It awaits re-rating, and stays outdated if it was, until all of them are done.
-- A statement that fails is tried until it succeeds, and its period can't close until then.
+- A statement that fails is tried until it succeeds, at least once a minute, and its period can't
+  close until then. Any failure puts its account in `failing` until the statement is done, even while
+  a later try is getting on well. A try that a crash cuts short isn't a failure.
 - Asking for a re-rating again repeats the statements that were done, and sends one that's partway
   back to its first call. So does a correction or a move, for the accounts concerned.
 - Batches, corrections, changes of plan and changes to a period take turns with each other, and with

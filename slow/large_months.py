@@ -70,15 +70,16 @@ def rerate_beside_batches(calls):
     correct_peak_price(0.20)
     send("POST", "/periods/2026-12/rerate")
     start, waits = time.monotonic(), []
-    while december()["status"] == "rerating":
+    while (month := december())["status"] == "rerating":
+        assert month["failing"] == []
         sent = time.monotonic()
         post("2027-01", [(f"other-{len(waits)}", "other")])
         waits.append(time.monotonic() - sent)
         assert waits[-1] < 30, f"a batch waited {waits[-1]:.0f} s"
         time.sleep(0.5)
     print(f"re-rating: {time.monotonic() - start:.0f} s, and the longest wait: {max(waits):.2f} s")
-    month = december()
     assert (month["status"], month["amount_due"], month["outdated"]) == ("open", calls * 40 / 100, 0)
+    assert month["failing"] == []
 
 
 def large_account():

@@ -204,6 +204,17 @@ pub fn awaiting_rerating(edit tx: Tx, period: YearMonth) -> Int {
   row.required(tx.one<Int>("select count(*) from {Awaiting.rows()} where period = {period}"))
 }
 
+// The first 100 accounts whose re-rating has failed. A job keeps its last error until it's done.
+pub fn failing(edit tx: Tx, period: YearMonth) -> List<Id> {
+  tx.all<Id>("""
+    select account_id from {Awaiting.rows()}
+    where period = {period} and account_id = any(array(
+      select value::jsonb ->> 'account_id' from st_jobs
+      where queue = 'reratings' and owner = {period} and last_error is not null))
+    order by account_id limit 100
+    """)
+}
+
 fn is_being_rerated(edit tx: Tx, period: YearMonth) -> Bool {
   awaiting_rerating(edit tx, period) > 0
 }

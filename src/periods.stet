@@ -6,6 +6,7 @@ import server/db { Page, Tx }
 import server/http { Accepted, SignedIn, Staff }
 import server/row
 import server/verbs { Verbs }
+import ./ids { Id }
 import ./ledger
 import ./money { Cents }
 
@@ -28,6 +29,7 @@ data PeriodView is Json {
   status: Status,
   statements: Int,
   awaiting_rerating: Int,
+  failing: List<Id>,
   outdated: Int,
   calls: Int,
   amount_due: Cents,
@@ -51,6 +53,7 @@ fn view(edit tx: Tx, period: YearMonth) -> PeriodView {
     },
     statements: sums.statements,
     awaiting_rerating,
+    failing: ledger.failing(edit tx, period),
     outdated: ledger.outdated(edit tx, period),
     calls: sums.calls,
     amount_due: sums.amount_due,

@@ -41,8 +41,13 @@ def check_gets(path, calls):
 
 
 def rerate(period):
+    def is_done():
+        month = send("GET", f"/periods/{period}")
+        assert month["failing"] == [], "having more pages to do isn't a failure"
+        return month["status"] == "open"
+
     send("POST", f"/periods/{period}/rerate")
-    wait_until(lambda: send("GET", f"/periods/{period}")["status"] == "open")
+    wait_until(is_done)
 
 
 def check_writes(period):
