@@ -1,5 +1,5 @@
 import keys
-import server/scenarios
+import server/scenarios { Reply, TestClient }
 import ./scene {
   add_user, await_rerating, post_calls, record, set_up, totals, night_terms, post_account,
   post_plan, test_keys, with_server,
@@ -51,5 +51,35 @@ test "a change of plan applies from its period on, to new calls and to re-rating
     expect ann.get("/accounts/acme/plan-changes").int_at("items.size") == 2
     expect ann.put("/accounts/acme/plan-changes/2027-01", `{"plan_id":"x"}`).status() == 400
     expect ann.put("/accounts/x/plan-changes/2027-01", `{"plan_id":"dear"}`).status() == 404
+  })
+}
+
+// ## The current plan
+fn move(ann: TestClient, id: Str, first_period: Str, plan_id: Str) {
+  body = json.object().text("plan_id", plan_id).finish()
+  expect ann.put("/accounts/{id}/plan-changes/{first_period}", body).status() == 200
+}
+
+// An account's first plan and its current one.
+fn plans_in(reply: Reply, at: Str = "") -> Text {
+  "{reply.text_at("{at}plan_id")} {reply.text_at("{at}current_plan_id")}"
+}
+
+test "an account shows its first plan and its current one, which no request may give" {
+  with_server(() => {
+    ann = add_user("ann", "staff")
+    for id in ["p", "new", "later"] { _ = post_plan(ann, id, night_terms) }
+    expect plans_in(post_account(ann, "acme", "p")) == "p p"
+    move(ann, "acme", "2020-01", "new")
+    move(ann, "acme", "8999-01", "later")
+    expect plans_in(ann.get("/accounts/acme")) == "p new"
+    expect plans_in(ann.get("/accounts"), "items.0.") == "p new"
+    expect plans_in(ann.patch("/accounts/acme", `{"name":"Acme"}`)) == "p new"
+
+    for value in [`"new"`, "null"] {
+      added = "\{\"id\":\"a\",\"name\":\"A\",\"plan_id\":\"new\",\"current_plan_id\":{value}}"
+      expect ann.post("/accounts", added).status() == 400
+      expect ann.patch("/accounts/acme", "\{\"current_plan_id\":{value}}").status() == 400
+    }
   })
 }
