@@ -1,8 +1,8 @@
 import keys
-import server/scenarios { Reply, TestClient }
+import server/scenarios { Reply, TestClient, move_clock }
 import ./scene {
-  add_user, await_rerating, post_calls, record, set_up, totals, night_terms, post_account,
-  post_plan, test_keys, with_server,
+  add_user, await_rerating, flat_terms, post_calls, record, set_up, totals, night_terms,
+  post_account, post_plan, test_keys, with_server,
 }
 
 with scenarios, Keys, keys.KeyChecks = test_keys()
@@ -80,6 +80,54 @@ test "an account shows its first plan and its current one, which no request may 
       added = "\{\"id\":\"a\",\"name\":\"A\",\"plan_id\":\"new\",\"current_plan_id\":{value}}"
       expect ann.post("/accounts", added).status() == 400
       expect ann.patch("/accounts/acme", "\{\"current_plan_id\":{value}}").status() == 400
+    }
+  })
+}
+
+fn moment(text: Str) -> Moment { time.parse(text) else panic("it's a time") }
+
+test "a move begins at midnight on the account's own clock" {
+  with_server(() => {
+    ann = add_user("ann", "staff")
+    for id in ["p", "new"] { _ = post_plan(ann, id, night_terms) }
+    _ = post_account(ann, "acme", "p", "America/New_York")
+    move(ann, "acme", "2027-02", "new")
+    move_clock(moment("2027-02-01T04:59:59Z") - Clock.now())
+    expect plans_in(ann.get("/accounts/acme")) == "p p"
+    move_clock(1s)
+    expect plans_in(ann.get("/accounts/acme")) == "p new"
+    expect plans_in(ann.patch("/accounts/acme", `{"time_zone":"America/Chicago"}`)) == "p p"
+  })
+}
+
+type Month = Int where 2 <= it <= 5
+type Hours = Int where -15 <= it <= 15
+type PlanName = a | b | c
+
+table Place  | zone: Str {
+  utc        | "UTC"
+  new_york   | "America/New_York"
+  kiritimati | "Pacific/Kiritimati"
+}
+
+test "the current plan is the one that rates a call starting now" (
+  moves: [(Month, PlanName); 3],
+  from_april: Hours,
+) {
+  set_time_limit(5m)
+  with_server(() => {
+    ann = add_user("ann", "staff")
+    for plan in PlanName.all { _ = post_plan(ann, plan.name, flat_terms("{Int(plan)}")) }
+    now = moment("2027-04-01T00:00:00Z") + 1h * from_april
+    move_clock(now - Clock.now())
+    for place in Place.all {
+      _ = post_account(ann, place.name, "a", place.zone)
+      for (month, plan) in moves { move(ann, place.name, "2027-0{month}", plan.name) }
+      _ = post_calls(ann, [record(place.name, place.name, "{now}", 60)])
+
+      shown = ann.get("/accounts/{place.name}").text_at("current_plan_id")
+      plan = PlanName.from_name(shown) else panic("it's one of the plans")
+      expect ann.get("/calls/{place.name}").json_at("charge") == "{Int(plan)}.000000"
     }
   })
 }
