@@ -48,6 +48,7 @@
 - Windows follow the wall clock through a change of daylight saving time.
 - Correcting an account's time zone outdates all of its statements, even if it changes no charge, or
   the new zone is another name for the old. Its name, or the zone that it already has, outdates none.
+- A corrected time zone can change an account's `current_plan_id`, if the month differs on its clock.
 - A correction of an account that has a bad value gets 400, even if the account is unknown.
 - A start needs an offset, and may be in the future. Its fraction of a second is ignored in rating.
 - A record's id is unique across all accounts and periods, for ever. A rated call can't be edited or

@@ -1,5 +1,6 @@
 // The carrier's customers, each of which is on a rate plan.
 import error
+import format { Flat }
 import json { Json }
 import sql { Row }
 import time { YearMonth }
@@ -10,12 +11,15 @@ import server/verbs { Verbs }
 import ./ids { Id }
 import ./ledger
 import ./paging { Paging }
+import ./tariffs
 
 pub fn add_routes(edit router: http.Router<Text>) {
   router.change("POST /accounts", add_account)
-  router.read("GET /accounts", list_accounts)
-  router.read("GET /accounts/:id", show_account)
+  router.query("GET /accounts/:id", show_account)
   router.query("GET /accounts/:id/plan-changes", list_plan_changes)
+
+  // This reads every move of a page of accounts.
+  router.with(http.Options { cpu: 5s }, group => group.query("GET /accounts", list_accounts))
 
   // These may have to wait for the ledger.
   router.with(http.Options { time_limit: 2m }, group => {
@@ -29,17 +33,34 @@ type Name = Text where 1 <= it.char_count() <= 200
 // The plan is the one that applies until the account's first change of plan.
 data Account is Json, Row { id: Id, name: Name, time_zone: Text = "UTC", plan_id: Id }
 
-fn add_account(_: Staff<Text>, edit tx: Tx, new: Account) -> Created<Account> {
+data AccountView is Json { account: Flat<Account>, current_plan_id: Text }
+
+fn views(edit tx: Tx, accounts: [Account]) -> List<AccountView> {
+  known = tariffs.load(edit tx, accounts.map(account => copy account.id))
+  now = Clock.now()
+  accounts.map(account => AccountView {
+    account: Flat(account),
+    current_plan_id: known.plan_at(account.id, now),
+  })
+}
+
+fn view(edit tx: Tx, id: Id) -> AccountView {
+  account = error.found(tx.one<Account>("select * from account where id = {id}"))
+  views(edit tx, [account])[0]
+}
+
+fn add_account(_: Staff<Text>, edit tx: Tx, new: Account) -> Created<AccountView> {
   check_zone(new.time_zone)
   check_plan(edit tx, new.plan_id)
-  Created(
-    tx.execute_one<Account>("""
-      insert into account (id, name, time_zone, plan_id)
-      values ({new.id}, {new.name}, {new.time_zone}, {new.plan_id})
-      on conflict (id) do nothing returning *
-      """)
-      else fail error.conflict("there's already an account with that id", code: "id_taken")
-  )
+  added = tx.execute_one<Account>("""
+    insert into account (id, name, time_zone, plan_id)
+    values ({new.id}, {new.name}, {new.time_zone}, {new.plan_id})
+    on conflict (id) do nothing returning *
+    """)
+    else fail error.conflict("there's already an account with that id", code: "id_taken")
+
+  // It has had no moves.
+  Created(AccountView { account: Flat(added), current_plan_id: new.plan_id })
 }
 
 fn check_zone(time_zone: Str) {
@@ -56,19 +77,18 @@ fn check_plan(edit tx: Tx, id: Id) {
   )
 }
 
-fn list_accounts(_: SignedIn<Text>, paging: Paging) -> Page<Account> {
+fn list_accounts(_: SignedIn<Text>, edit tx: Tx, paging: Paging) -> Page<AccountView> {
   rows: sql.Rows<Account> = "select * from account"
-  db.page<Account>(rows, "id", paging.page())
+  page = tx.page<Account>(rows, "id", paging.page())
+  Page { items: views(edit tx, page.items), next: page.next }
 }
 
-fn show_account(_: SignedIn<Text>, id: Id) -> Account {
-  error.found(db.one<Account>("select * from account where id = {id}"))
-}
+fn show_account(_: SignedIn<Text>, edit tx: Tx, id: Id) -> AccountView { view(edit tx, id) }
 
 // A field that's left out, or null, stays as it is.
 data Correction is Json { name: Name?, time_zone: Text? }
 
-fn correct_account(_: Staff<Text>, id: Id, correction: Correction) -> Account {
+fn correct_account(_: Staff<Text>, id: Id, correction: Correction) -> AccountView {
   // An unknown zone would stop every batch that has one of the account's calls.
   claim before ledger.correct_zone(_, _, saved) { check_zone(saved) returned _ }
 
@@ -76,7 +96,7 @@ fn correct_account(_: Staff<Text>, id: Id, correction: Correction) -> Account {
   ledger.transaction(tx => {
     if correction.name is some(name) { ledger.correct_name(edit tx, id, name) }
     if correction.time_zone is some(time_zone) { ledger.correct_zone(edit tx, id, time_zone) }
-    error.found(tx.one<Account>("select * from account where id = {id}"))
+    view(edit tx, id)
   })
 }
 

@@ -46,7 +46,7 @@ fn charge(ann: TestClient, id: Str) -> Text { ann.get("/calls/{id}").json_at("ch
 // ## The route
 fn acme(name: Str, time_zone: Str) -> Text {
   """
-    \{"id":"acme","name":"{name}","time_zone":"{time_zone}","plan_id":"day"}
+    \{"id":"acme","name":"{name}","time_zone":"{time_zone}","plan_id":"day","current_plan_id":"day"}
     """
 }
 

@@ -5,7 +5,7 @@ import time { YearMonth }
 import zone { Zone }
 import server/db { Tx }
 import ./ids { Id }
-import ./local_time
+import ./local_time { CallStart }
 import ./rating { Terms }
 import ./statement { Record, Tariff }
 
@@ -73,6 +73,12 @@ pub fn Tariffs.tariff(self, account_id: Str, period: YearMonth) -> Tariff {
     terms: change?.terms.value else account.terms.value,
     local: @zone_of(account),
   }
+}
+
+// The plan that would rate the account's call, if it started then.
+pub fn Tariffs.plan_at(self, account_id: Str, start: CallStart) -> Text {
+  account = @accounts.get(account_id) else panic("the account was loaded")
+  @tariff(account_id, local_time.period_of(@zone_of(account), start)).plan_id
 }
 
 // The plan is that of the last change to have begun by this period, whatever order they're listed

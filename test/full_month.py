@@ -196,7 +196,7 @@ def correct_an_account_during_a_batch():
             time.sleep(n * n / 500)
             correction = {"name": longest_name, "time_zone": "Pacific/Auckland"}
             assert (send("PATCH", f"/accounts/{account}", correction, PORTS[1])
-                    == {"id": account, "plan_id": "zoned", **correction})
+                    == {"id": account, "plan_id": "zoned", "current_plan_id": "zoned", **correction})
         assert batch.result()["rated"] == len(periods)
 
         price = 1 if send("GET", f"/periods/{periods[-1]}")["outdated"] > earlier else 2
