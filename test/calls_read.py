@@ -77,9 +77,9 @@ def check_month(period):
     check_gets(f"/periods/{period}/destinations.csv", SMALL * EACH + BIG)
 
 
-def seed_month(period):
+def seed_month(period, days=28):
     seed(period, SMALL_IDS, EACH)
-    seed(period, "select 'big'", BIG)
+    seed(period, "select 'big'", BIG, days)
 
 
 with Server(PROGRAM):
@@ -87,10 +87,11 @@ with Server(PROGRAM):
 sql("alter table rated_call set (autovacuum_enabled = false)")
 add_accounts(f"{SMALL_IDS} union select 'big'")
 
-# The first month has never been analyzed, the second has, and the third began since then.
+# The first month has never been analyzed, the second has, and the third began since then. In the
+# second, all of the large statement's calls start together.
 seed_month("2027-01")
 check_month("2027-01")
-seed_month("2027-02")
+seed_month("2027-02", days=0)
 sql("analyze rated_call")
 check_month("2027-02")
 seed_month("2027-03")

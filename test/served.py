@@ -80,9 +80,9 @@ def add_accounts(ids):
     sql(f"insert into account select id, id, 'UTC', 'p' from ({ids}) as added (id)")
 
 
-def seed(period, account_ids, count):
+def seed(period, account_ids, count, days=28):
     """Gives each account that a query lists a statement of two-minute peak calls, as posting them
-    under TERMS would. They start in order through the month, and their ids are UUIDs."""
+    under TERMS would. They start in order through `days` days, and their ids are UUIDs."""
     sql(f"""
         insert into statement
         select '{period}', id, {count}, 120 * {count}, 14400000::bigint * {count}, 'half_up',
@@ -94,7 +94,7 @@ def seed(period, account_ids, count):
         select gen_random_uuid(), '{period}', id,
           timestamptz '{period}-01 08:00Z' + make_interval(days => at / 35000, secs => at % 35000),
           120, 120, '[{{"band":"peak","seconds":120}}]', 0.12, 0.06, 14400000
-        from (select (n * 28::bigint * 35000 / {count})::int from generate_series(0, {count} - 1) n)
+        from (select (n * {days}::bigint * 35000 / {count})::int from generate_series(0, {count} - 1) n)
             as starts (at),
           ({account_ids}) as seeded (id)""")
 
