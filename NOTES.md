@@ -1,9 +1,8 @@
 # Notes
 
 ## Open questions about the spec
-- **Should a corrected name reach a month that's already closed?** It doesn't, by rule 7: a month's
-  downloads have the names that it closed with. Reopening it and closing it again takes the new
-  ones. The other reading has every download show today's names.
+- **Should a statement whose re-rating fails go back to its old charges?** It doesn't: the calls that
+  were done keep the new terms, so its total may be near the limit until staff mend the prices.
 - **Do the same windows in another order make different terms?** Yes, since "any difference in the
   terms counts", and so do destinations or prefixes in another order. It asks for a re-rating that
   changes nothing. The other reading ignores the order.
@@ -21,7 +20,7 @@
 5. Money is rounded once, when a period's total becomes the amount due, and by less than a cent.
 6. Re-rating prices every call of the period by its plan as it now stands, and loses or adds none.
    If the plan or the time zone changes partway, it still ends with every call at the newest.
-7. Nothing in a period changes while it's closed, and it never closes half re-rated.
+7. Nothing in a period changes while it's closed, not even a name, and it never closes half re-rated.
 8. Unless staff ask for `as_rated`, a month only closes when re-rating it would change no charge and
    no amount due, whatever requests arrive at the same time.
 9. Reading the plain download as CSV gives back every id and name exactly, with the sheet's figures.
@@ -94,10 +93,12 @@
 - A write that's already waiting when its user is removed still goes through.
 - There's one currency. A price has up to six places and is at most 1,000 a minute. A call lasts at
   most seven days and starts in 1970 to 8999. A minimum or an increment is at most a day, and a plan
-  has at most 12 windows. A batch that would take a total past about 153 billion gets 409.
+  has at most 12 windows. A batch that would take a total past about 153 billion gets 409, and a
+  re-rating fails if it would, even if only partway through the statement.
 - An id has 1 to 128 letters, digits or `-_.:@+`, and doesn't start with a dot.
 - In the sheet, an id has a `'` before it if it has a digit, unless it's a plain number such as 12.
   So has an id or a name that a spreadsheet would run, or alter as a number. A name such as "May 5"
-  hasn't, and may be shown as a date.
+  hasn't, and may be shown as a date. The sheet may also put a `'` inside a name, as in `a,'=1+1`,
+  where a formula follows a comma, a semicolon, a tab or a line break.
 - The plain download has the sheet's header, rows, order and figures, and marks nothing. It's UTF-8
   with no byte order mark. A cell is only quoted where CSV needs that, or if it starts with U+FEFF.

@@ -14,13 +14,11 @@ CSV. NOTES.md has the decisions that the spec left open.
 To deploy it, build it with `stet release`, and set ADMIN_TOKEN and DATABASE_URL, and if need be
 HOST, PORT and HOSTS (the names that it answers to). Several copies can share a database.
 
-When you upgrade from a build that has no destinations, stop all of its copies first, since they'd
-re-rate calls without them. It won't start again afterward. The upgrade changes no amount and
-outdates nothing, unless that build has no `outdated` either. Then its statements count as outdated,
-so each open month needs a re-rating, or `as_rated`, before it closes.
-
-A build that can't correct accounts shows today's names in a closed month's downloads, so stop its
-copies before you correct a name.
+When you upgrade from a build that has no `failing`, stop all of its copies first, since they keep
+track of re-ratings in another way. It won't start again afterward. The new build indexes the stored
+calls before it serves, and finishes any re-rating that was under way. The upgrade changes no amount
+and outdates nothing, unless the old build has no `outdated` either. Then its statements count as
+outdated, so each open month needs a re-rating, or `as_rated`, before it closes.
 
 In another shell with the same ADMIN_TOKEN, bill a month:
 
@@ -56,7 +54,7 @@ only the admin may use `/users`. A list takes `limit` and `after`, and returns `
 | `GET /accounts/:id/plan-changes` | Lists those moves |
 | `POST /calls` | Rates up to 1,000 `records`. Counts those `rated` and the `duplicates`, and lists those `refused` |
 | `GET /calls/:id` | Shows a call's number, destination, pieces, prices, fee and charge |
-| `GET /periods/:period` | Shows a month's sums, how many statements are `outdated`, and whether it's `open`, `rerating` or `closed` |
+| `GET /periods/:period` | Shows a month's sums, how many statements are `outdated`, which accounts are `failing`, and whether it's `open`, `rerating` or `closed` |
 | `GET /periods/:period/statements` | Lists each account's total. Add `/:account_id` for one, with what it spent on each of its `destinations`, and then `/calls` for its calls |
 | `POST /periods/:period/rerate` | Starts re-rating an open month. It's done when the month is `open` again |
 | `POST /periods/:period/close`, `/reopen` | Closes a month, or opens it again. `/close?as_rated=true` keeps outdated charges |
@@ -72,10 +70,21 @@ destination has an `id`, `prefixes`, a `peak_price` and an `off_peak_price`. It 
 `connection_fee` for each call, and a `minimum_seconds` and an `increment_seconds` in place of the
 plan's. A call with no number, or no match, has the plan's own terms.
 
+**An account's `plan_id` is its first plan,** and stays so when it moves. Its `current_plan_id` is the
+plan that would rate a call starting now, by the month on the account's own clock. No request may
+give that.
+
 **Re-rate a month before you close it, if its terms have changed.** A correction or a move that
 changes an account's terms for a month makes that statement *outdated* until it's re-rated, and
 closing then gets 409 `period_outdated`. To keep the old prices on purpose, close with
 `as_rated=true`. A closed month shows the `outdated` that it closed with.
+
+**If a month stays `rerating`, look at its `failing`.** That lists up to 100 accounts whose re-rating
+has failed, and the server's log says why. The likely cause is a price that takes a total past about
+153 billion. Correct the plan that the account has in that month, or move it to another from that
+month on. It's tried again within a minute, so there's no need to ask, and it leaves the list once
+its statement is done. Until then the month can't close, the statement may have calls at both prices,
+and a batch that would take it past the limit gets 409.
 
 **Correcting an account changes no charge by itself.** A call that's posted afterward takes its month
 and its peak windows from the new time zone. One that's already rated stays in its month, and keeps
@@ -105,8 +114,8 @@ six places, for reading, so their last digits may not add up. `amount_due` is wh
 - Correcting a time zone is for putting a mistake right. A zone has no date from which it applies,
   so it doesn't suit a customer who has moved: their earlier calls would get the new zone's clock
   too, if they were posted late or re-rated.
-- An account's calls have no limit. But re-rating about 450,000 of them in one month holds up every
-  account's batches for their whole two minutes, after which they get 503 and have to be sent again.
+- An account's calls have no limit. They're re-rated 1,000 at a time, with other writes in between.
+  A correction, a move or another request to re-rate sends a statement back to its first call.
 - Closing a month by hand in SQL isn't supported.
 - A write that's already waiting may still finish after its user is removed.
 
@@ -164,8 +173,8 @@ The lookups, and saving the rows, are only tested.
   a token's role, and keeping /users to the admin, are only tested too.
 
 **Checked at run time,** by Postgres before each commit, whichever route or program wrote the rows:
-- A statement's calls, billed seconds and total are the sums over its stored calls (3), and its
-  amount due is its total rounded by its rule (5).
+- A statement's calls, billed seconds and total move by just as much as the sums over its stored
+  calls, and so stay equal to them (3). Its amount due is its total rounded by its rule (5).
 - An id is stored once. A call is never deleted, and its id, account, period, number, start and
   duration never change (4, 6, 14).
 - No statement or call of a closed period is added, changed or deleted (7).
@@ -173,16 +182,19 @@ The lookups, and saving the rows, are only tested.
 Postgres doesn't check for a re-rating or for outdated statements before a period closes, so close
 one by the route and never by SQL.
 
-**Only tested:** that a re-rating misses no call, and ends at the newest terms if a plan or a time
-zone changes while it's under way (6, 7); that repeats don't pile up its work; that a closed month
-keeps its names (7); which statements are outdated, and that re-rating any other would change
-nothing (8); that the plain download reads back exactly (9); that a statement's destinations add up
-to it (11); that correcting an account changes no amount (13); the limits on numbers and
-destinations; the replies and the sheet; requests that race; and crashes and lost replies.
-src/ledger.tests compares the server with a plain list of calls, on generated actions.
-test/full_month.py bills a month on two real servers, and checks its downloads in exact fractions.
-slow/largest_plans.py, which is run by hand, checks that the largest plan doesn't double a month's
-time.
+**Only tested:** that a re-rating misses no call, and ends at the newest terms whatever is posted or
+corrected while it's under way (6, 7); that repeats don't pile up its work; which accounts are
+`failing`; an account's `current_plan_id`; that a closed month keeps its names (7); which statements
+are outdated, and that re-rating any other would change nothing (8); that the plain download reads
+back exactly (9); that a statement's destinations add up to it (11); that correcting an account
+changes no amount (13); the limits on numbers and destinations; the replies and the sheet; requests
+that race; crashes and lost replies; and how long anything takes (15).
+- src/ledger.tests compares the server with a plain list of calls, on generated actions.
+- test/full_month.py bills a month on two real servers, and checks its downloads in exact fractions.
+- test/calls_read.py checks that writes and reports read only the calls that they're about, whatever
+  Postgres has analyzed.
+- The scripts in slow/ are run by hand. largest_plans.py checks that the largest plan doesn't double
+  a month's time, and large_months.py times re-ratings and reports on millions of calls.
 
 ## The code
 The rules are plain functions in src/money, windows, rating, local_time, statement and batch.
