@@ -93,9 +93,9 @@ statements. A closed month's downloads keep the names that it closed with. To gi
 name, reopen the month and close it again.
 
 **Open `sheet.csv` in a spreadsheet, and give `plain.csv` to a program,** such as invoicing. The
-sheet puts a `'` before some ids and names, as in `'acme-1`, and the plain one has each exactly as
-it was given. **Don't open `plain.csv` in a spreadsheet,** which would turn 007 into 7, and run a
-name that starts with `=` as a formula. `destinations.csv` is plain too.
+sheet puts a `'` before some ids and names, as in `'acme-1`, or inside a name, and the plain one has
+each exactly as it was given. **Don't open `plain.csv` in a spreadsheet,** which would turn 007 into
+7, and run a name that starts with `=` as a formula. `destinations.csv` is plain too.
 
 **Amounts are exact in ticks,** of which a cent has 600,000, because a second's share of a price is
 seldom a finite decimal. `charge_ticks` add up to `total_ticks`. `charge` and `total` are those to
