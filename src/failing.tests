@@ -53,8 +53,11 @@ test "whatever happens, a month lists just the accounts that keep its re-rating 
           _ = jammed.swap_remove(customer)
         }
         :rerate => {
-          _ = ann.put("/plans/flat/terms", flat_terms("{at}"))
           expect ann.post("/periods/2026-12/rerate", "").json_at("failing") == listed
+
+          // A jam only stops a re-rating that has a new price to save.
+          _ = ann.put("/plans/flat/terms", flat_terms("{at}"))
+          expect ann.post("/periods/2026-12/rerate", "").status() == 202
           stuck = Customer.all.map(customer => customer)
         }
         :crash => {
