@@ -1,8 +1,8 @@
 import keys
 import server/scenarios { Reply, TestClient, move_clock }
 import ./scene {
-  add_user, await_rerating, flat_terms, post_calls, record, set_up, totals, night_terms,
-  post_account, post_plan, test_keys, with_server,
+  add_user, flat_terms, night_terms, post_account, post_calls, post_plan, record, rerate_month,
+  set_up, test_keys, totals, with_server,
 }
 
 with scenarios, Keys, keys.KeyChecks = test_keys()
@@ -42,10 +42,7 @@ test "a change of plan applies from its period on, to new calls and to re-rating
       "2027-03 acme 1 0.06",
     ]
 
-    for period in ["2026-12", "2027-01"] {
-      _ = ann.post("/periods/{period}/rerate", "")
-      await_rerating(ann, period)
-    }
+    for period in ["2026-12", "2027-01"] { rerate_month(ann, period) }
 
     expect totals()[..2] == ["2026-12 acme 1 0.06", "2027-01 acme 1 0.50"]
     expect ann.get("/accounts/acme/plan-changes").int_at("items.size") == 2

@@ -1,11 +1,11 @@
 import keys
 import tasks
 import server/scenarios
-import ./scene { call_to, post_calls, record, set_up, test_keys, totals, with_number, with_server }
+import ./scene {
+  call_to, noon, post_calls, record, set_up, test_keys, totals, with_number, with_server,
+}
 
 with scenarios, Keys, keys.KeyChecks = test_keys()
-
-const noon: Str = "2027-01-10T12:00:00Z"
 
 test "each call is added to its account's period" {
   with_server(() => {

@@ -4,8 +4,8 @@ import keys
 import tasks
 import server/scenarios { TestClient, anonymous }
 import ./scene {
-  add_user, admin, await_rerating, correct_account, post_account, post_calls, post_plan, record,
-  test_keys, totals, with_server, world_terms,
+  add_user, admin, close_month, correct_account, post_account, post_calls, post_plan, record,
+  reopen_month, rerate_month, test_keys, totals, with_server, world_terms,
 }
 
 with scenarios, Keys, keys.KeyChecks = test_keys()
@@ -26,15 +26,6 @@ const evening: Str = "2026-12-10T20:00:00Z"
 
 fn post_call(ann: TestClient, id: Str, started_at: Str = evening, seconds: Int = 120) {
   expect post_calls(ann, [record(id, "acme", started_at, seconds)]).int_at("rated") == 1
-}
-
-fn rerate(ann: TestClient, period: Str = "2026-12") {
-  expect ann.post("/periods/{period}/rerate", "").status() == 202
-  await_rerating(ann, period)
-}
-
-fn close(ann: TestClient, period: Str = "2026-12") {
-  expect ann.post("/periods/{period}/close", "").status() == 200
 }
 
 fn download(ann: TestClient, file: Str, period: Str = "2026-12") -> Text {
@@ -114,7 +105,7 @@ test "a new zone prices new calls at once, and rated ones when they're re-rated"
     expect charge(ann, "c1") == "0.120000" and charge(ann, "c2") == "0.240000"
     expect totals() == ["2026-12 acme 2 0.36"]
 
-    rerate(ann)
+    rerate_month(ann, "2026-12")
     expect charge(ann, "c1") == "0.240000" and charge(ann, "c2") == "0.240000"
     expect totals() == ["2026-12 acme 2 0.48"]
   })
@@ -128,7 +119,7 @@ test "re-rating splits a call by the new zone's clock" {
     expect charge(ann, "c3") == "0.090000"
 
     correct_account(ann, "acme", "time_zone", new_york)
-    rerate(ann)
+    rerate_month(ann, "2026-12")
     expect ann.get("/calls/c3").json_at("pieces")
       == `[{"band":"peak","seconds":40},{"band":"off_peak","seconds":50}]`
     expect charge(ann, "c3") == "0.130000"
@@ -143,7 +134,7 @@ test "a rated call stays in its month, even if it's re-rated or posted again" {
     post_call(ann, "c5", new_year)
     expect post_calls(ann, [record("c4", "acme", new_year, 120)]).int_at("duplicates") == 1
 
-    for period in ["2026-12", "2027-01"] { rerate(ann, period) }
+    for period in ["2026-12", "2027-01"] { rerate_month(ann, period) }
     expect ann.get("/calls/c4").text_at("period") == "2027-01"
     expect ann.get("/calls/c5").text_at("period") == "2026-12"
     expect totals() == ["2026-12 acme 1 0.12", "2027-01 acme 1 0.12"]
@@ -157,18 +148,18 @@ test "a new zone outdates all of the account's months, and a closed one once it'
     post_call(ann, "c1")
     post_call(ann, "c2", "2027-01-10T20:00:00Z")
     _ = post_calls(ann, [record("c3", "bob", evening, 120)])
-    close(ann, "2027-01")
+    close_month(ann, "2027-01")
 
     correct_account(ann, "acme", "time_zone", new_york)
     if is_undone { correct_account(ann, "acme", "time_zone", "UTC") }
     expect ann.get("/periods/2026-12").int_at("outdated") == 1
-    expect ann.post("/periods/2026-12/close", "").text_at("code") == "period_outdated"
-    rerate(ann)
-    close(ann)
+    expect close_month(ann, "2026-12", expecting: [409]).text_at("code") == "period_outdated"
+    rerate_month(ann, "2026-12")
+    close_month(ann, "2026-12")
 
     expect ann.get("/periods/2027-01").int_at("outdated") == 0
     expect download(ann, "plain.csv", "2027-01") == "acme,Acem Inc,1,120,0.120000,half_up,0.12"
-    expect ann.post("/periods/2027-01/reopen", "").int_at("outdated") == 1
+    expect reopen_month(ann, "2027-01").int_at("outdated") == 1
   })
 }
 
@@ -178,7 +169,7 @@ test "a zone that's sent again outdates nothing" {
     correct_account(ann, "acme", "time_zone", new_york)
     post_call(ann, "c1")
     correct_account(ann, "acme", "time_zone", new_york)
-    close(ann)
+    close_month(ann, "2026-12")
   })
 }
 
@@ -188,7 +179,7 @@ test "a month that closes after a correction has the new name" {
     ann = set_up_day()
     post_call(ann, "c1")
     correct_account(ann, "acme", "name", `Acme, "Inc"`)
-    close(ann)
+    close_month(ann, "2026-12")
     expect download(ann, "sheet.csv").contains(`"Acme, ""Inc"""`)
     expect download(ann, "plain.csv") == `acme,"Acme, ""Inc""",1,120,0.120000,half_up,0.12`
   })
@@ -203,16 +194,16 @@ test "each closed month keeps the names that it closed with, until it's reopened
     _ = post_calls(ann, [record("c3", "bob", evening, 120)])
     figures = "1,120,0.120000,half_up,0.12"
 
-    close(ann)
+    close_month(ann, "2026-12")
     correct_account(ann, "acme", "name", "Acme")
-    close(ann, "2027-01")
+    close_month(ann, "2027-01")
     correct_account(ann, "acme", "name", "Acme Inc")
-    close(ann)
+    close_month(ann, "2026-12")
     expect download(ann, file) == "acme,Acem Inc,{figures}\nbob,bob Ltd,{figures}"
     expect download(ann, file, "2027-01") == "acme,Acme,{figures}"
 
-    expect ann.post("/periods/2026-12/reopen", "").status() == 200
-    close(ann)
+    reopen_month(ann, "2026-12")
+    close_month(ann, "2026-12")
     expect download(ann, file) == "acme,Acme Inc,{figures}\nbob,bob Ltd,{figures}"
     expect download(ann, file, "2027-01") == "acme,Acme,{figures}"
   })
@@ -256,7 +247,10 @@ test "a close that races a correction comes wholly before it or after it" {
     post_call(ann, "c1")
     statuses = simulate(only: [], () => {
       tasks.map_index(2, n => {
-        if n != corrector { return ann.post("/periods/2026-12/close", "").status() }
+        if n != corrector {
+          return close_month(ann, "2026-12", expecting: [200, 409]).status()
+        }
+
         ann.patch("/accounts/acme", `{"name":"Acme Inc","time_zone":"America/New_York"}`).status()
       })
     })
@@ -265,7 +259,7 @@ test "a close that races a correction comes wholly before it or after it" {
     if statuses[1 - corrector] == 200 {
       expect download(ann, "plain.csv") == "acme,Acem Inc,1,120,0.120000,half_up,0.12"
     } else {
-      expect ann.post("/periods/2026-12/close", "").text_at("code") == "period_outdated"
+      expect close_month(ann, "2026-12", expecting: [409]).text_at("code") == "period_outdated"
     }
   })
 }

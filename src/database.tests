@@ -5,11 +5,12 @@ import sql
 import server/scenarios
 import server/test_db
 import ./money { Rounding }
-import ./scene { call_to, post_account, post_calls, record, set_up, test_keys, totals, with_server }
+import ./scene {
+  call_to, close_month, noon, post_account, post_calls, record, reopen_month, set_up, test_keys,
+  totals, with_server,
+}
 
 with scenarios, Keys, keys.KeyChecks = test_keys()
-
-const noon: Str = "2027-01-10T12:00:00Z"
 
 // Sends these statements as one transaction, and returns the rule that stops its commit, if any.
 fn broken_rule(statements: [sql.Statement]) -> Text? {
@@ -185,12 +186,10 @@ test "the database refuses each write to a period for as long as it's closed" {
     ]) is none
 
     // The statements that were added by hand count as outdated.
-    for period in ["2026-12", "2027-01"] {
-      _ = ann.post("/periods/{period}/close?as_rated=true", "")
-    }
+    for period in ["2026-12", "2027-01"] { close_month(ann, period, as_rated: true) }
 
     expect write.broken_rule() == write.rule
-    _ = ann.post("/periods/2027-01/reopen", "")
+    reopen_month(ann, "2027-01")
     expect write.broken_rule() is none
   })
 }

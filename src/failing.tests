@@ -4,8 +4,8 @@ import keys
 import server/scenarios { TestClient, becomes_true, kill, move_clock, start, wait }
 import server/test_db
 import ./scene {
-  add_december_caller, await_rerating, execute, flat_terms, post_calls, record, set_up_december,
-  test_keys, with_server,
+  ask_to_rerate, close_month, execute, flat_terms, post_calls, record, reopen_month,
+  set_up_december, test_keys, with_server,
 }
 
 with scenarios, Keys, keys.KeyChecks = test_keys()
@@ -53,11 +53,11 @@ test "whatever happens, a month lists just the accounts that keep its re-rating 
           _ = jammed.swap_remove(customer)
         }
         :rerate => {
-          expect ann.post("/periods/2026-12/rerate", "").json_at("failing") == listed
+          expect ask_to_rerate(ann, "2026-12").json_at("failing") == listed
 
           // A jam only stops a re-rating that has a new price to save.
           _ = ann.put("/plans/flat/terms", flat_terms("{at}"))
-          expect ann.post("/periods/2026-12/rerate", "").status() == 202
+          ask_to_rerate(ann, "2026-12")
           stuck = Customer.all.map(customer => customer)
         }
         :crash => {
@@ -86,7 +86,7 @@ test "a month lists the first 100 that are failing, in the order of its statemen
     set_up_jams()
     execute("insert into jammed select id from account where id <> '0'")
     _ = ann.put("/plans/flat/terms", flat_terms("0.12"))
-    expect ann.post("/periods/2026-12/rerate", "").json_at("failing") == "[]"
+    expect ask_to_rerate(ann, "2026-12").json_at("failing") == "[]"
 
     statements = ann.get("/periods/2026-12/statements")
     expected = List.filled_by(100, n => statements.text_at("items.{n + 1}.account_id"))
@@ -103,7 +103,7 @@ test "a try that a crash cut short hasn't failed" {
   with_server(() => {
     ann = set_up_december()
     _ = ann.put("/plans/flat/terms", flat_terms("0.12"))
-    _ = ann.post("/periods/2026-12/rerate", "")
+    ask_to_rerate(ann, "2026-12")
     wait(100ms)
     kill()
     expect test_db.rows("select 1 from st_jobs where status = 'running'").size == 1
@@ -112,8 +112,7 @@ test "a try that a crash cut short hasn't failed" {
       expect failing(ann) == "[]"
     }
 
-    for action in ["close", "reopen"] {
-      expect ann.post("/periods/2026-12/{action}", "").json_at("failing") == "[]"
-    }
+    expect close_month(ann, "2026-12").json_at("failing") == "[]"
+    expect reopen_month(ann, "2026-12").json_at("failing") == "[]"
   })
 }

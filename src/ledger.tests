@@ -5,8 +5,8 @@ import json
 import keys
 import server/scenarios { TestClient, kill, start }
 import ./scene {
-  add_user, await_rerating, post_account, post_calls, post_plan, record, test_keys, totals,
-  with_destinations, with_number, with_server,
+  add_user, ask_to_rerate, close_month, post_account, post_calls, post_plan, record, reopen_month,
+  rerate_month, test_keys, totals, with_destinations, with_number, with_server,
 }
 
 with scenarios, Keys, keys.KeyChecks = test_keys()
@@ -263,14 +263,15 @@ fn act_on_both(ann: TestClient, edit model: Model, action: Action) {
       }
     }
     :rerate(month) => {
-      reply = ann.post("/periods/{month.period}/rerate", "")
-      expect reply.status() == if model.closed.has(month) { 409 } else { 202 }
-      if model.closed.has(month) { return }
-      await_rerating(ann, month.period)
-      model.rerate(month)
+      if model.closed.has(month) {
+        ask_to_rerate(ann, month.period, expecting: [409])
+      } else {
+        rerate_month(ann, month.period)
+        model.rerate(month)
+      }
     }
     :close(month) => {
-      reply = ann.post("/periods/{month.period}/close", "")
+      reply = close_month(ann, month.period, expecting: [200, 409])
       if reply.status() == 200 and not model.closed.has(month) {
         // Whatever counts as outdated, nobody is invoiced at old prices.
         var rerated = copy model
@@ -283,11 +284,11 @@ fn act_on_both(ann: TestClient, edit model: Model, action: Action) {
       if is_allowed { model.close(month) }
     }
     :close_as_rated(month) => {
-      expect ann.post("/periods/{month.period}/close?as_rated=true", "").status() == 200
+      close_month(ann, "{month.period}", as_rated: true)
       model.close(month)
     }
     :reopen(month) => {
-      expect ann.post("/periods/{month.period}/reopen", "").status() == 200
+      reopen_month(ann, "{month.period}")
       _ = model.closed.swap_remove(month)
     }
     :crash => {

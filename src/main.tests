@@ -5,13 +5,11 @@ import server/db
 import server/scenarios { TestClient, wait }
 import server/test_db
 import ./scene {
-  add_user, admin, await_rerating, correct_account, execute, night_terms, post_calls, record,
-  set_up, test_keys, totals, with_server,
+  add_user, admin, ask_to_rerate, await_rerating, close_month, correct_account, execute,
+  night_terms, noon, post_calls, record, set_up, test_keys, totals, with_server,
 }
 
 with scenarios, Keys, keys.KeyChecks = test_keys()
-
-const noon: Str = "2027-01-10T12:00:00Z"
 
 // A job has the ledger's lock while it's saving. It's ending once it has committed.
 type Stage = saving | ending
@@ -41,7 +39,7 @@ fn stall_rerating(ann: TestClient, stage: Stage, span: Duration, meanwhile: conc
       }),
       () => {
         wait(1s)
-        expect ann.post("/periods/2027-01/rerate", "").status() == 202
+        ask_to_rerate(ann, "2027-01")
         wait(2s)
         expect test_db.rows("select 1 from st_jobs where status = 'running'").size == 1
         meanwhile()
@@ -56,7 +54,7 @@ const crowd = 20
 test "batches that wait for the ledger don't hold up finance or the admin" {
   with_server(() => {
     (ann, fay) = (set_up().with_timeout(5m), add_user("fay", "finance"))
-    _ = ann.post("/periods/2026-12/close", "")
+    close_month(ann, "2026-12")
     stall_rerating(ann, :saving, 90s, () => {
       _ = tasks.all(
         () => tasks.map_index(crowd, n => {

@@ -11,9 +11,9 @@ import ./database
 import ./ledger { Reratings }
 import ./main
 import ./scene {
-  add_december_caller, add_user, await_rerating, execute, flat_terms, post_calls, post_plan, record,
-  set_up_december, set_up_world, call_to, test_keys, with_destinations, with_server, world,
-  world_destinations, world_terms,
+  add_december_caller, add_user, ask_to_rerate, await_rerating, call_to, close_month, execute,
+  flat_terms, post_calls, post_plan, record, reopen_month, rerate_month, set_up_december,
+  set_up_world, test_keys, with_destinations, with_server, world, world_destinations, world_terms,
 }
 import ./statement { StatementKey }
 
@@ -35,18 +35,6 @@ fn move_bob(ann: TestClient, first_period: Str, plan_id: Str) {
   expect reply.status() == 200
 }
 
-fn rerate(ann: TestClient) {
-  expect ann.post("/periods/2026-12/rerate", "").status() == 202
-  await_rerating(ann, "2026-12")
-}
-
-fn close(ann: TestClient, query: Str = "") -> Reply {
-  ann.post("/periods/2026-12/close{query}", "")
-}
-
-fn refusal(reply: Reply) -> Text { "{reply.status()} {reply.text_at("code")}" }
-fn reopen(ann: TestClient) -> Reply { ann.post("/periods/2026-12/reopen", "") }
-
 test "a correction outdates its plan's statements until they're re-rated" {
   with_server(() => {
     ann = set_up_december()
@@ -54,13 +42,13 @@ test "a correction outdates its plan's statements until they're re-rated" {
     correct(ann, "flat", flat_terms("0.12"))
     _ = post_calls(ann, [record("late", "acme-1", "2026-12-10T13:00:00Z", 60)])
     expect december(ann) == "open 2.52 2"
-    expect refusal(close(ann)) == "409 period_outdated"
+    expect close_month(ann, "2026-12", expecting: [409]).text_at("code") == "period_outdated"
     expect december(ann) == "open 2.52 2"
 
-    expect summary(ann.post("/periods/2026-12/rerate", "")) == "rerating 2.52 2"
+    expect summary(ask_to_rerate(ann, "2026-12")) == "rerating 2.52 2"
     await_rerating(ann, "2026-12")
     expect december(ann) == "open 0.36 0"
-    expect summary(close(ann)) == "closed 0.36 0"
+    expect summary(close_month(ann, "2026-12")) == "closed 0.36 0"
   })
 }
 
@@ -89,7 +77,7 @@ test "only a change to an account's terms for the month outdates its statement" 
     expect december(ann) == "open 2.40 0"
     move_bob(ann, "2026-11", "dear")
     expect december(ann) == "open 2.40 1"
-    rerate(ann)
+    rerate_month(ann, "2026-12")
     expect december(ann) == "open 4.20 0"
   })
 }
@@ -133,7 +121,7 @@ test "moving an account back mends nothing, and nor does moving it on to equal t
     }
 
     correct(ann, "flat", flat_terms("0.12"))
-    rerate(ann)
+    rerate_month(ann, "2026-12")
     for price in ["0.60", "1.20"] { correct(ann, "twin", flat_terms(price)) }
     move_bob(ann, "2027-01", "dear")
     expect december(ann) == "open 1.32 1"
@@ -143,13 +131,13 @@ test "moving an account back mends nothing, and nor does moving it on to equal t
 test "a change while a month is closed counts once it's reopened" {
   with_server(() => {
     (ann, is_undone) = (set_up_december(), each(false, true))
-    expect summary(close(ann)) == "closed 2.40 0"
+    expect summary(close_month(ann, "2026-12")) == "closed 2.40 0"
     correct(ann, "flat", flat_terms("1.20").replace("half_up", "up"))
     if is_undone { correct(ann, "flat", flat_terms("1.20")) }
     expect december(ann) == "closed 2.40 0"
-    expect summary(close(ann)) == "closed 2.40 0"
-    expect summary(reopen(ann)) == "open 2.40 2"
-    expect refusal(close(ann)) == "409 period_outdated"
+    expect summary(close_month(ann, "2026-12")) == "closed 2.40 0"
+    expect summary(reopen_month(ann, "2026-12")) == "open 2.40 2"
+    expect close_month(ann, "2026-12", expecting: [409]).text_at("code") == "period_outdated"
   })
 }
 
@@ -158,12 +146,16 @@ test "staff can close a month as it's rated, and it shows how it was closed" {
     ann = set_up_december()
     correct(ann, "flat", flat_terms("0.12"))
     add_december_caller(ann, "new", "New")
-    expect refusal(close(ann, "?as_rated=false")) == "409 period_outdated"
-    expect summary(close(ann, "?as_rated=true")) == "closed 2.52 2"
+    refused = ann.post("/periods/2026-12/close?as_rated=false", "")
+    expect refused.status() == 409 and refused.text_at("code") == "period_outdated"
+    expect summary(close_month(ann, "2026-12", as_rated: true)) == "closed 2.52 2"
 
     correct(ann, "flat", flat_terms("0.60"))
-    for query in ["", "?as_rated=true"] { expect summary(close(ann, query)) == "closed 2.52 2" }
-    expect summary(reopen(ann)) == "open 2.52 3"
+    for as_rated in [false, true] {
+      expect summary(close_month(ann, "2026-12", as_rated)) == "closed 2.52 2"
+    }
+
+    expect summary(reopen_month(ann, "2026-12")) == "open 2.52 3"
   })
 }
 
@@ -171,7 +163,7 @@ test "as_rated is true or false, and nothing else" {
   with_server(() => {
     ann = set_up_december()
     value = each("=maybe", "=", "", "=1", "=0", "=on", "=TRUE", "=true%20", "=false&as_rated=true")
-    expect close(ann, "?as_rated{value}").status() == 400
+    expect ann.post("/periods/2026-12/close?as_rated{value}", "").status() == 400
     expect december(ann) == "open 2.40 0"
   })
 }
@@ -181,18 +173,19 @@ test "a month can't close during a re-rating, even as it's rated" {
     ann = set_up_december()
     correct(ann, "flat", flat_terms("0.12"))
     execute("alter table statement add constraint jam check (account_id <> 'bob') not valid")
-    expect ann.post("/periods/2026-12/rerate", "").status() == 202
+    ask_to_rerate(ann, "2026-12")
     wait(5s)
     expect december(ann) == "rerating 1.32 1"
-    for query in ["", "?as_rated=true"] {
-      expect refusal(close(ann, query)) == "409 period_rerating"
+    for as_rated in [false, true] {
+      expect close_month(ann, "2026-12", as_rated, expecting: [409]).text_at("code")
+        == "period_rerating"
     }
 
     correct(ann, "flat", flat_terms("0.60"))
     execute("alter table statement drop constraint jam")
     await_rerating(ann, "2026-12")
     expect december(ann) == "open 1.20 0"
-    expect summary(close(ann)) == "closed 1.20 0"
+    expect summary(close_month(ann, "2026-12")) == "closed 1.20 0"
   })
 }
 
@@ -249,12 +242,12 @@ test "statements from before they were tracked are outdated, unless their month 
     ann = add_user("ann", "staff")
     _ = post_calls(ann, [record("late", "bob", "2026-12-10T13:00:00Z", 60)])
     expect december(ann) == "open 2.40 1"
-    expect refusal(close(ann)) == "409 period_outdated"
-    rerate(ann)
+    expect close_month(ann, "2026-12", expecting: [409]).text_at("code") == "period_outdated"
+    rerate_month(ann, "2026-12")
     expect december(ann) == "open 2.40 0"
 
-    expect summary(ann.post("/periods/2026-11/close", "")) == "closed 1.20 0"
-    expect summary(ann.post("/periods/2026-11/reopen", "")) == "open 1.20 1"
+    expect summary(close_month(ann, "2026-11")) == "closed 1.20 0"
+    expect summary(reopen_month(ann, "2026-11")) == "open 1.20 1"
   })
 }
 
@@ -291,21 +284,22 @@ test "a close that races a change of terms, a batch and a re-rating never has mi
       tasks.all(
         () => {
           wait(delay)
-          close(ann)
+          close_month(ann, "2026-12", expecting: [200, 409])
         },
         () => {
           raise_bobs_price(ann, is_by_move)
           _ = post_calls(ann, [record("late", "bob", "2026-12-10T13:00:00Z", 60)])
         },
-        () => ann.post("/periods/2026-12/rerate", ""),
+        () => ask_to_rerate(ann, "2026-12", expecting: [202, 409]),
       )
     })
 
     if closing.status() != 200 {
-      expect refusal(closing) is "409 period_outdated" | "409 period_rerating"
+      expect closing.text_at("code") is "period_outdated" | "period_rerating"
       await_rerating(ann, "2026-12")
-      rerate(ann)
-      expect summary(close(ann)) == if is_by_move { "closed 6.00 0" } else { "closed 7.20 0" }
+      rerate_month(ann, "2026-12")
+      expect summary(close_month(ann, "2026-12"))
+        == if is_by_move { "closed 6.00 0" } else { "closed 7.20 0" }
       return
     }
 

@@ -1,11 +1,11 @@
 import keys
 import tasks
 import server/scenarios
-import ./scene { post_calls, record, set_up, test_keys, totals, with_server }
+import ./scene {
+  close_month, noon, post_calls, record, reopen_month, set_up, test_keys, totals, with_server,
+}
 
 with scenarios, Keys, keys.KeyChecks = test_keys()
-
-const noon: Str = "2027-01-10T12:00:00Z"
 
 test "a closed period refuses late calls until it's reopened" {
   with_server(() => {
@@ -13,7 +13,7 @@ test "a closed period refuses late calls until it's reopened" {
     _ = post_calls(ann, [early])
     expect ann.get("/periods/2027-01").text_at("status") == "open"
     for _ in 0..2 {
-      expect ann.post("/periods/2027-01/close", "").text_at("status") == "closed"
+      expect close_month(ann, "2027-01").text_at("status") == "closed"
     }
 
     reply = post_calls(ann, [early, late, record("c", "berlin", "2027-01-31T23:30:00Z", 60)])
@@ -21,7 +21,7 @@ test "a closed period refuses late calls until it's reopened" {
     expect reply.json_at("refused") == `[{"index":1,"id":"b","reason":"period_closed"}]`
     expect totals() == ["2027-01 acme 1 0.06", "2027-02 berlin 1 0.12"]
 
-    expect ann.post("/periods/2027-01/reopen", "").text_at("status") == "open"
+    expect reopen_month(ann, "2027-01").text_at("status") == "open"
     expect post_calls(ann, [late]).int_at("rated") == 1
     expect ann.get("/periods/2027-01").json_at("amount_due") == "0.12"
   })
@@ -31,9 +31,7 @@ test "a batch that races a close is either in the closed period or refused" {
   with_server(() => {
     (ann, closer) = (set_up(), each(0..4))
     counts = tasks.map_index(4, n => {
-      if n == closer {
-        return ann.post("/periods/2027-01/close", "").int_at("calls")
-      }
+      if n == closer { return close_month(ann, "2027-01").int_at("calls") }
 
       post_calls(ann, [record("call-{n}", "acme", noon, 60)]).int_at("rated")
     })

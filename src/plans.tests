@@ -1,7 +1,7 @@
 import keys
 import server/scenarios
 import ./scene {
-  post_plan, add_user, night_terms, set_up_world, test_keys, with_destinations, with_server, world,
+  add_user, night_terms, post_plan, set_up_world, test_keys, with_destinations, with_server, world,
   world_terms,
 }
 

@@ -7,8 +7,8 @@ import server/test_db
 import ./database
 import ./main
 import ./scene {
-  add_user, await_rerating, call_to, post_account, post_calls, post_plan, record, set_up_world,
-  six_calls, test_keys, totals, with_destinations, with_number, with_server, world,
+  add_user, call_to, close_month, post_account, post_calls, post_plan, record, rerate_month,
+  set_up_world, six_calls, test_keys, totals, with_destinations, with_number, with_server, world,
   world_destinations, world_terms,
 }
 
@@ -24,11 +24,6 @@ fn priced(ann: TestClient, id: Str) -> Text {
 
 fn correct(ann: TestClient, terms: Str) -> Int { ann.put("/plans/world/terms", terms).status() }
 fn outdated(ann: TestClient) -> Int { ann.get("/periods/2026-12").int_at("outdated") }
-
-fn rerate(ann: TestClient) {
-  expect ann.post("/periods/2026-12/rerate", "").status() == 202
-  await_rerating(ann, "2026-12")
-}
 
 test "a call has the destination with its longest prefix, whichever is listed first" {
   with_server(() => {
@@ -80,7 +75,7 @@ test "a call of no seconds pays no fee, even if it's billed a minimum" {
     expect priced(ann, "short") == "abroad 60 0.000000 2.400000"
 
     _ = correct(ann, world.replace(`"minimum_seconds":0`, `"minimum_seconds":10`))
-    rerate(ann)
+    rerate_month(ann, "2026-12")
     expect priced(ann, "mobile") == "uk-mobile 10 0.000000 0.150000"
   })
 }
@@ -119,7 +114,7 @@ test "each call in a batch is matched in the plan of its own account and month" 
     for id in ["moved", "bobs"] { expect priced(ann, id) == "gb 90 0.000000 0.450000" }
 
     _ = ann.put("/accounts/acme/plan-changes/2026-12", `{"plan_id":"other"}`)
-    rerate(ann)
+    rerate_month(ann, "2026-12")
     expect priced(ann, "own") == "gb 90 0.000000 0.450000"
   })
 }
@@ -131,19 +126,19 @@ test "a call keeps its destination until it's re-rated, which matches its number
     others = world_destinations.filter(destination => not destination.contains("uk-mobile"))
     expect correct(ann, with_destinations(world_terms, others)) == 200
     expect priced(ann, "c2") == "uk-mobile 70 0.050000 1.100000" and outdated(ann) == 1
-    expect ann.post("/periods/2026-12/close", "").text_at("code") == "period_outdated"
+    expect close_month(ann, "2026-12", expecting: [409]).text_at("code") == "period_outdated"
 
-    rerate(ann)
+    rerate_month(ann, "2026-12")
     expect priced(ann, "c2") == "uk 90 0.000000 0.450000" and totals() == ["2026-12 acme 6 6.06"]
     expect correct(ann, world_terms) == 400 and outdated(ann) == 0
 
     expect correct(ann, with_destinations(world_terms, [])) == 200
-    rerate(ann)
+    rerate_month(ann, "2026-12")
     expect priced(ann, "c2") == "null 90 0.000000 0.180000" and totals() == ["2026-12 acme 6 1.08"]
     expect ann.get("/calls/c2").text_at("called_number") == "+447700900123"
 
     expect correct(ann, world) == 200
-    rerate(ann)
+    rerate_month(ann, "2026-12")
     expect totals() == ["2026-12 acme 6 6.71"]
   })
 }
@@ -177,7 +172,7 @@ test "a batch that races a correction gets all of the old terms or all of the ne
     expect statuses[poster] == 200 and statuses[(poster + 1) % 3] == 200
     expect statuses[(poster + 2) % 3] is 200 | 400
     expect "{totals()[0]} {outdated(ann)}" is "2026-12 acme 6 1.08 1" | "2026-12 acme 6 7.07 0"
-    rerate(ann)
+    rerate_month(ann, "2026-12")
     expect totals() == ["2026-12 acme 6 7.07"]
   })
 }
@@ -207,6 +202,6 @@ test "the upgrade changes no amount, and outdates nothing" {
       expect correct(ann, terms) == 200 and outdated(ann) == 0
     }
 
-    expect ann.post("/periods/2026-12/close", "").json_at("amount_due") == "0.18"
+    expect close_month(ann, "2026-12").json_at("amount_due") == "0.18"
   })
 }

@@ -1,6 +1,6 @@
 import keys
 import server/scenarios
-import ./scene { post_calls, record, set_up, test_keys, with_server }
+import ./scene { noon, post_calls, record, set_up, test_keys, with_server }
 
 with scenarios, Keys, keys.KeyChecks = test_keys()
 
@@ -45,14 +45,14 @@ test "a statement's total is the sum of the calls that are listed for it" {
 
 test "a statement's calls are listed by their starts, and then by their ids" {
   with_server(() => {
-    (ann, noon) = (set_up(), "2026-12-10T12:00:00Z")
+    ann = set_up()
     _ = post_calls(ann, [
       record("c2", "acme", noon, 120),
       record("c1", "acme", noon, 120),
-      record("c3", "acme", "2026-12-10T11:00:00Z", 120),
+      record("c3", "acme", "2027-01-10T11:00:00Z", 120),
     ])
 
-    path = "/periods/2026-12/statements/acme/calls?limit=2"
+    path = "/periods/2027-01/statements/acme/calls?limit=2"
     first = ann.get(path)
     rest = ann.get("{path}&after={first.text_at("next")}")
     expect first.text_at("items.0.id") == "c3" and first.text_at("items.1.id") == "c1"

@@ -5,14 +5,13 @@ import server/db
 import server/scenarios { TestClient, kill, move_clock, start, wait }
 import server/test_db
 import ./scene {
-  admin, await_rerating, correct_account, execute, night_terms, post_account, post_calls, post_plan,
-  record, set_up, test_keys, totals, with_server,
+  admin, ask_to_rerate, await_rerating, close_month, correct_account, execute, night_terms, noon,
+  post_account, post_calls, post_plan, record, reopen_month, rerate_month, set_up, test_keys,
+  totals, with_server,
 }
 import ./statement { StatementKey }
 
 with scenarios, Keys, keys.KeyChecks = test_keys()
-
-const noon: Str = "2027-01-10T12:00:00Z"
 
 // Rates a call for each account in January and one in February, and then corrects their plan.
 fn set_up_correction() -> TestClient {
@@ -37,8 +36,7 @@ test "a correction reaches rated calls when their period is re-rated, and no oth
     ann = set_up_correction()
     expect totals() == before
     for _ in 0..2 {
-      expect ann.post("/periods/2027-01/rerate", "").status() == 202
-      await_rerating(ann, "2027-01")
+      rerate_month(ann, "2027-01")
       expect totals() == after
     }
 
@@ -50,8 +48,8 @@ test "a correction reaches rated calls when their period is re-rated, and no oth
 test "a closed period isn't re-rated" {
   with_server(() => {
     ann = set_up_correction()
-    _ = ann.post("/periods/2027-01/close?as_rated=true", "")
-    expect ann.post("/periods/2027-01/rerate", "").text_at("code") == "period_closed"
+    close_month(ann, "2027-01", as_rated: true)
+    expect ask_to_rerate(ann, "2027-01", expecting: [409]).text_at("code") == "period_closed"
     wait(10s)
     expect totals() == before
   })
@@ -60,13 +58,11 @@ test "a closed period isn't re-rated" {
 test "a job that runs late leaves a period alone, whether it's closed or open" {
   with_server(() => {
     (ann, is_closed) = (set_up_correction(), each(true, false))
-    if is_closed {
-      expect ann.post("/periods/2027-01/close?as_rated=true", "").status() == 200
-    }
+    if is_closed { close_month(ann, "2027-01", as_rated: true) }
 
     expect rerate_one_call()
     expect totals() == before
-    expect ann.post("/periods/2027-01/reopen", "").int_at("outdated") == 2
+    expect reopen_month(ann, "2027-01").int_at("outdated") == 2
   })
 }
 
@@ -76,10 +72,10 @@ test "a period doesn't close half re-rated, and a restart doesn't lose the work"
     with db.Pool = db.new_pool(), db.Db = test_db.of_scene() {
       // This keeps the first statement's job failing.
       _ = db.execute("alter table statement add constraint jam check (amount_due < 0.10)")
-      expect ann.post("/periods/2027-01/rerate", "").text_at("status") == "rerating"
+      expect ask_to_rerate(ann, "2027-01").text_at("status") == "rerating"
       wait(5m)
       expect ann.get("/periods/2027-01").int_at("awaiting_rerating") == 1
-      expect ann.post("/periods/2027-01/close", "").text_at("code") == "period_rerating"
+      expect close_month(ann, "2027-01", expecting: [409]).text_at("code") == "period_rerating"
 
       kill()
       _ = db.execute("alter table statement drop constraint jam")
@@ -87,7 +83,8 @@ test "a period doesn't close half re-rated, and a restart doesn't lose the work"
 
     start([])
     await_rerating(ann, "2027-01")
-    expect ann.post("/periods/2027-01/close", "").status() == 200 and totals() == after
+    close_month(ann, "2027-01")
+    expect totals() == after
   })
 }
 
@@ -96,7 +93,7 @@ test "a re-rating that was accepted is finished, whatever fails" {
   with_server(() => {
     ann = set_up_correction()
     reply = simulate(() => {
-      sent = ann.post("/periods/2027-01/rerate", "")
+      sent = ann.post("/periods/2027-01/rerate", "")  // This may get no reply at all.
       wait(2s)
       sent
     })
@@ -110,7 +107,7 @@ test "calls that are posted during a re-rating are all kept" {
   with_server(() => {
     (ann, rerater) = (set_up_correction(), each(0..3))
     _ = tasks.map_index(3, n => {
-      if n == rerater { return ann.post("/periods/2027-01/rerate", "").status() }
+      if n == rerater { return ask_to_rerate(ann, "2027-01").status() }
       post_calls(ann, [record("new-{n}", "acme", noon, 10)]).status()
     })
 
@@ -127,18 +124,18 @@ fn interrupt_rerating(meanwhile: fn(TestClient)) {
   _ = post_calls(ann, [record("a", "acme", noon, 60), record("b", "berlin", noon, 60)])
   _ = ann.put("/plans/night/terms", night_terms.replace("0.06", "0.12"))
   execute("alter table statement add constraint jam check (account_id <> 'berlin') not valid")
-  expect ann.post("/periods/2027-01/rerate", "").status() == 202
+  ask_to_rerate(ann, "2027-01")
   wait(5s)
   expect totals() == ["2027-01 acme 1 0.12", "2027-01 berlin 1 0.06"]
 
   meanwhile(ann)
   wait(5s)
-  expect ann.post("/periods/2027-01/close", "").text_at("code") == "period_rerating"
+  expect close_month(ann, "2027-01", expecting: [409]).text_at("code") == "period_rerating"
   execute("alter table statement drop constraint jam")
   move_clock(1m)  // to the failed job's next try
 
   await_rerating(ann, "2027-01")
-  expect ann.post("/periods/2027-01/close", "").status() == 200
+  close_month(ann, "2027-01")
 }
 
 const half_dollar_terms: Text = night_terms.replace("0.06", "0.50")
@@ -157,7 +154,7 @@ test "a second re-rating during the first counts each statement once" {
   with_server(() => {
     interrupt_rerating(ann => {
       _ = ann.put("/plans/night/terms", half_dollar_terms)
-      expect ann.post("/periods/2027-01/rerate", "").int_at("awaiting_rerating") == 2
+      expect ask_to_rerate(ann, "2027-01").int_at("awaiting_rerating") == 2
     })
 
     expect totals() == ["2027-01 acme 1 0.50", "2027-01 berlin 1 0.50"]
@@ -173,9 +170,7 @@ fn most_jobs() -> Int {
 test "asking for a re-rating again doesn't queue a statement that's still waiting" {
   with_server(() => {
     interrupt_rerating(ann => {
-      for _ in 0..5 {
-        expect ann.post("/periods/2027-01/rerate", "").status() == 202
-      }
+      for _ in 0..5 { ask_to_rerate(ann, "2027-01") }
 
       wait(2s)
       expect most_jobs() == 1
@@ -246,7 +241,7 @@ test "a correction that races a re-rating and a batch leaves like calls at one p
     _ = ann.put("/plans/night/terms", night_terms.replace("0.06", "0.12"))
     statuses = simulate(only: [], () => {
       tasks.map_index(3, n => {
-        if n == 0 { return ann.post("/periods/2027-01/rerate", "").status() }
+        if n == 0 { return ask_to_rerate(ann, "2027-01").status() }
         if n == 1 {
           return post_calls(ann, [record("c", "new", noon, 60)]).status()
         }
@@ -282,7 +277,7 @@ test "whatever interrupts a re-rating, its work doesn't pile up, and it ends at 
       _ = post_plan(ann, "other", night_terms.replace("0.06", "0.09"))
       for at, interruption in interruptions {
         match interruption {
-          :rerate => _ = ann.post("/periods/2027-01/rerate", "")
+          :rerate => ask_to_rerate(ann, "2027-01")
           :correct(plan, price) => {
             _ = ann.put("/plans/{plan.name}/terms", night_terms.replace("0.06", "0.{price}"))
             prices[Int(plan)] = price
@@ -331,7 +326,7 @@ fn set_up_half_rerated() -> TestClient {
   _ = post_calls(ann, ["a", "b", "c", "last"].map(id => record(id, "acme", noon, 60)))
   _ = ann.put("/plans/night/terms", night_terms.replace("0.06", "0.12"))
   execute("alter table rated_call add constraint jam check (id <> 'last') not valid")
-  expect ann.post("/periods/2027-01/rerate", "").status() == 202
+  ask_to_rerate(ann, "2027-01")
   for _ in 0..2 { expect not rerate_one_call() }
   expect totals() == ["2027-01 acme 4 0.36"]
   ann
@@ -341,7 +336,7 @@ fn finish_rerating(ann: TestClient) {
   execute("alter table rated_call drop constraint jam")
   move_clock(1m)  // to the failed job's next try
   await_rerating(ann, "2027-01")
-  expect ann.post("/periods/2027-01/close", "").status() == 200
+  close_month(ann, "2027-01")
 }
 
 test "a restart doesn't send a statement back to its first call" {
@@ -382,7 +377,7 @@ test "whatever comes between a statement's pages, it adds up, and ends at the ne
           started_at = "2027-01-{day.zero_pad(2)}T12:00:00Z"
           calls += post_calls(ann, [record("{calls}", "acme", started_at, 60)]).int_at("rated")
         }
-        :rerate => _ = ann.post("/periods/2027-01/rerate", "")
+        :rerate => ask_to_rerate(ann, "2027-01")
         :correct(corrected, price) => {
           _ = ann.put("/plans/{corrected.name}/terms", night_terms.replace("0.06", "0.{price}"))
           prices[Int(corrected)] = price
@@ -404,7 +399,7 @@ test "whatever comes between a statement's pages, it adds up, and ends at the ne
 
       january = ann.get("/periods/2027-01")
       expect january.int_at("awaiting_rerating") == 1 and january.int_at("outdated") == 1
-      expect ann.post("/periods/2027-01/close?as_rated=true", "").status() == 409
+      close_month(ann, "2027-01", as_rated: true, expecting: [409])
       expect totals()[0].starts_with("2027-01 acme {calls} ")
     }
 
@@ -430,7 +425,7 @@ test "a job saves each page as it goes, and one that's stuck doesn't hold up ano
     ])
     _ = ann.put("/plans/night/terms", half_dollar_terms)
     execute("alter table rated_call add constraint jam check (id <> 'last') not valid")
-    for period in ["2027-01", "2027-02"] { _ = ann.post("/periods/{period}/rerate", "") }
+    for period in ["2027-01", "2027-02"] { ask_to_rerate(ann, period) }
     wait(5s)
     expect totals() == ["2027-01 acme 1001 500.06", "2027-02 acme 1 0.50"]
     finish_rerating(ann)

@@ -9,6 +9,7 @@ import server/test_db
 import ./database
 import ./main
 
+// ## The server and its users
 const admin_token: Str = "the admin's token for tests"
 
 // The test database accepts any client, so its password is empty.
@@ -29,6 +30,7 @@ pub fn add_user(name: Str, role: Str) -> TestClient {
   with_token(name, reply.text_at("token"))
 }
 
+// ## Plans and accounts
 pub const night_terms: Str = """
   \{"peak_price":0.12, "off_peak_price":0.06, "peak_windows":[\{"from":"22:00","until":"06:00"}],
   "minimum_seconds":60, "increment_seconds":30, "rounding":"half_up"}
@@ -41,11 +43,6 @@ pub fn post_plan(client: TestClient, id: Str, terms: Str) -> Reply {
 pub fn post_account(client: TestClient, id: Str, plan_id: Str, time_zone: Str = "UTC") -> Reply {
   account = json.object().text("id", id).text("name", "{id} Ltd").text("plan_id", plan_id)
   client.post("/accounts", account.text("time_zone", time_zone).finish())
-}
-
-// Corrects one of an account's fields.
-pub fn correct_account(client: TestClient, id: Str, field: Str, value: Str) {
-  expect client.patch("/accounts/{id}", json.object().text(field, value).finish()).status() == 200
 }
 
 // Adds the plan "night", and two accounts on it. Returns a member of staff.
@@ -112,6 +109,10 @@ pub fn set_up_world(terms: Str = world) -> TestClient {
   ann
 }
 
+// ## Calls
+// This is off-peak under `night_terms`, in UTC and in Berlin.
+pub const noon: Str = "2027-01-10T12:00:00Z"
+
 pub fn record(id: Str, account_id: Str, started_at: Str, seconds: Int) -> Text {
   json.object()
     .text("id", id)
@@ -147,6 +148,47 @@ pub fn post_calls(client: TestClient, records: [Text]) -> Reply {
   client.post("/calls", "\{\"records\":[{records.join(",")}]}")
 }
 
+// ## What staff do next
+// The `post_` helpers above leave the reply to the test. These fail it, unless the request succeeds
+// or has a status that the test says it's `expecting`.
+fn checked(take reply: Reply, expecting: [Int]) -> Reply {
+  expect expecting.has(reply.status())
+  reply
+}
+
+// Corrects one of an account's fields.
+pub fn correct_account(client: TestClient, id: Str, field: Str, value: Str) {
+  expect client.patch("/accounts/{id}", json.object().text(field, value).finish()).status() == 200
+}
+
+pub fn ask_to_rerate(client: TestClient, period: Str, expecting: [Int] = [202]) -> ignorable Reply {
+  checked(client.post("/periods/{period}/rerate", ""), expecting)
+}
+
+pub fn await_rerating(client: TestClient, period: Str) {
+  expect becomes_true(5m, () => client.get("/periods/{period}").text_at("status") == "open")
+}
+
+pub fn rerate_month(client: TestClient, period: Str) {
+  ask_to_rerate(client, period)
+  await_rerating(client, period)
+}
+
+pub fn close_month(
+  client: TestClient,
+  period: Str,
+  as_rated: Bool = false,
+  expecting: [Int] = [200],
+) -> ignorable Reply {
+  query = if as_rated { "?as_rated=true" } else { "" }
+  checked(client.post("/periods/{period}/close{query}", ""), expecting)
+}
+
+pub fn reopen_month(client: TestClient, period: Str, expecting: [Int] = [200]) -> ignorable Reply {
+  checked(client.post("/periods/{period}/reopen", ""), expecting)
+}
+
+// ## Reaching into the database
 // Lists each stored statement's period, account, count of calls and amount due. It first has the
 // database check that every statement's totals are the sums over its calls.
 pub fn totals() -> List<Text> {
@@ -158,10 +200,6 @@ pub fn totals() -> List<Text> {
     .is_empty()
   test_db.rows("select period, account_id, calls, amount_due from statement order by 1, 2")
     .map(row => row.map(cell => cell else "null").join(" "))
-}
-
-pub fn await_rerating(client: TestClient, period: Str) {
-  expect becomes_true(5m, () => client.get("/periods/{period}").text_at("status") == "open")
 }
 
 // Sends a statement straight to the scene's database.

@@ -3,8 +3,8 @@ import json
 import keys
 import server/scenarios
 import ./scene {
-  add_december_caller, add_user, post_account, post_calls, record, set_up, set_up_december,
-  test_keys, with_server,
+  add_december_caller, add_user, close_month, post_account, post_calls, record, set_up,
+  set_up_december, test_keys, with_server,
 }
 
 with scenarios, Keys, keys.KeyChecks = test_keys()
@@ -23,7 +23,7 @@ test "finance downloads a period once it's closed" {
     ])
 
     expect fay.get("/periods/2027-01/sheet.csv").text_at("code") == "period_open"
-    _ = ann.post("/periods/2027-01/close", "")
+    close_month(ann, "2027-01")
     sheet = fay.get("/periods/2027-01/sheet.csv")
     expect sheet.header("content-disposition").contains("period-2027-01.csv")
     expect sheet.bytes().starts_with("\u{feff}")  // `body` leaves the byte-order mark out.
@@ -38,7 +38,7 @@ test "finance downloads a period once it's closed" {
 test "a closed period with no calls has only the header" {
   with_server(() => {
     ann = add_user("ann", "staff")
-    _ = ann.post("/periods/2026-12/close", "")
+    close_month(ann, "2026-12")
     for file in ["sheet.csv", "plain.csv"] {
       expect ann.get("/periods/2026-12/{file}").body.lines() == [header]
     }
@@ -50,7 +50,7 @@ test "an id that a spreadsheet would take for a date or a time is marked" {
     (ann, id) = (set_up(), each("MAR12", "SEPT2", "DEC-26", "1-Mar", "5PM"))
     _ = post_account(ann, id, "night")
     _ = post_calls(ann, [record("a", id, "2027-01-10T12:00:00Z", 60)])
-    _ = ann.post("/periods/2027-01/close", "")
+    close_month(ann, "2027-01")
     expect ann.get("/periods/2027-01/sheet.csv").body.lines()[1].starts_with("\"'{id}\",")
   })
 }
@@ -63,7 +63,7 @@ test "a program gets the sheet's rows with no marks" {
     early = fay.get("/periods/2026-12/plain.csv")
     expect early.status() == 409 and early.text_at("code") == "period_open"
 
-    _ = ann.post("/periods/2026-12/close", "")
+    close_month(ann, "2026-12")
     lines: List<Text> = [
       header,
       `007,"=Bond, J",1,60,1.200000,half_up,1.20`,
@@ -83,7 +83,7 @@ test "a program gets the sheet's rows with no marks" {
 fn expect_read_back(accounts: [(Text, Text)]) {
   ann = set_up_december()
   for (id, name) in accounts { add_december_caller(ann, id, name) }
-  _ = ann.post("/periods/2026-12/close", "")
+  close_month(ann, "2026-12")
 
   plain = csv.rows(ann.get("/periods/2026-12/plain.csv").body, ',')
   sheet = csv.rows(ann.get("/periods/2026-12/sheet.csv").body, ',')

@@ -3,8 +3,8 @@ import keys
 import tasks
 import server/scenarios { TestClient, anonymous }
 import ./scene {
-  add_user, call_to, post_account, post_calls, record, with_number, set_up_world, six_calls,
-  test_keys, with_server, world,
+  add_user, ask_to_rerate, call_to, close_month, post_account, post_calls, record, set_up_world,
+  six_calls, test_keys, with_number, with_server, world,
 }
 
 with scenarios, Keys, keys.KeyChecks = test_keys()
@@ -51,7 +51,7 @@ test "a statement's items add up to it, even while calls are posted and re-rated
       only: [],
       () => tasks.all(
         () => post_calls(ann, six_calls()),
-        () => ann.post("/periods/2026-12/rerate", ""),
+        () => ask_to_rerate(ann, "2026-12"),
         () => for _ in 0..6 {
           shown = fay.get(acmes_statement)
           count = Size(shown.int_at("destinations.size"))
@@ -80,7 +80,7 @@ test "finance downloads a closed month's items, under the names that they were r
     early = fay.get(download)
     expect early.status() == 409 and early.text_at("code") == "period_open"
 
-    _ = ann.post("/periods/2026-12/close", "")
+    close_month(ann, "2026-12")
     expect ann.put("/plans/world/terms", world.replace(`"uk"`, `"gb"`)).status() == 200
     lines: List<Text> = [
       header,
@@ -108,7 +108,7 @@ test "the download has just its own month, by account and then by id, with no ma
       with_number(record("c", "007", "2026-12-10T12:00:00Z", 70), `"+44"`),
       record("d", "007", "2027-01-10T12:00:00Z", 70),
     ])
-    for period in ["2026-11", "2026-12"] { _ = ann.post("/periods/{period}/close", "") }
+    for period in ["2026-11", "2026-12"] { close_month(ann, period) }
     expect ann.get("/periods/2026-11/destinations.csv").body.lines() == [header]
     expect ann.get(download).body.lines() == [
       header,

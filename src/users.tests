@@ -1,8 +1,8 @@
 import keys
 import server/scenarios { anonymous }
 import ./scene {
-  add_user, admin, night_terms, post_account, post_calls, post_plan, record, set_up, test_keys,
-  with_server,
+  add_user, admin, ask_to_rerate, close_month, night_terms, post_account, post_calls, post_plan,
+  record, reopen_month, set_up, test_keys, with_server,
 }
 
 with scenarios, Keys, keys.KeyChecks = test_keys()
@@ -31,7 +31,7 @@ test "finance may read everything and write nothing, and a stranger may do neith
   with_server(() => {
     (ann, fay) = (set_up(), add_user("fay", "finance"))
     _ = post_calls(ann, [record("a", "acme", "2027-01-10T12:00:00Z", 60)])
-    _ = ann.post("/periods/2027-01/close", "")
+    close_month(ann, "2027-01")
     for (client, read_status, write_status) in [(fay, 200, 403), (anonymous(), 401, 401)] {
       for path in [
         "/plans", "/plans/night", "/accounts", "/accounts/acme", "/accounts/acme/plan-changes",
@@ -49,12 +49,13 @@ test "finance may read everything and write nothing, and a stranger may do neith
         client.patch("/accounts/acme", `{"name":"Acme"}`),
         client.put("/accounts/acme/plan-changes/2027-02", `{"plan_id":"night"}`),
         post_calls(client, []),
-        client.post("/periods/2027-02/rerate", ""),
-        client.post("/periods/2027-02/close", ""),
-        client.post("/periods/2027-01/reopen", ""),
       ] {
         expect reply.status() == write_status
       }
+
+      ask_to_rerate(client, "2027-02", expecting: [write_status])
+      close_month(client, "2027-02", expecting: [write_status])
+      reopen_month(client, "2027-01", expecting: [write_status])
     }
   })
 }
