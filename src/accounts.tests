@@ -1,8 +1,8 @@
 import keys
 import server/scenarios { Reply, TestClient, move_clock }
 import ./scene {
-  add_user, flat_terms, night_terms, post_account, post_calls, post_plan, record, rerate_month,
-  set_up, test_keys, totals, with_server,
+  add_user, flat_terms, move_account, night_terms, post_account, post_calls, post_plan, record,
+  rerate_month, set_up, test_keys, totals, with_server,
 }
 
 with scenarios, Keys, keys.KeyChecks = test_keys()
@@ -29,8 +29,7 @@ test "a change of plan applies from its period on, to new calls and to re-rating
     _ = post_plan(ann, "dear", night_terms.replace("0.06", "0.50"))
     _ = post_calls(ann, [record("early", "acme", "2027-01-10T12:00:00Z", 60)])
     for (period, plan) in [("2027-03", "dear"), ("2027-03", "night"), ("2027-01", "dear")] {
-      body = json.object().text("plan_id", plan).finish()
-      expect ann.put("/accounts/acme/plan-changes/{period}", body).status() == 200
+      move_account(ann, "acme", period, plan)
     }
 
     months = ["2026-12", "2027-02", "2027-03"]
@@ -46,17 +45,12 @@ test "a change of plan applies from its period on, to new calls and to re-rating
 
     expect totals()[..2] == ["2026-12 acme 1 0.06", "2027-01 acme 1 0.50"]
     expect ann.get("/accounts/acme/plan-changes").int_at("items.size") == 2
-    expect ann.put("/accounts/acme/plan-changes/2027-01", `{"plan_id":"x"}`).status() == 400
-    expect ann.put("/accounts/x/plan-changes/2027-01", `{"plan_id":"dear"}`).status() == 404
+    move_account(ann, "acme", "2027-01", "x", expecting: [400])
+    move_account(ann, "x", "2027-01", "dear", expecting: [404])
   })
 }
 
 // ## The current plan
-fn move(ann: TestClient, id: Str, first_period: Str, plan_id: Str) {
-  body = json.object().text("plan_id", plan_id).finish()
-  expect ann.put("/accounts/{id}/plan-changes/{first_period}", body).status() == 200
-}
-
 // An account's first plan and its current one.
 fn plans_in(reply: Reply, at: Str = "") -> Text {
   "{reply.text_at("{at}plan_id")} {reply.text_at("{at}current_plan_id")}"
@@ -67,8 +61,8 @@ test "an account shows its first plan and its current one, which no request may 
     ann = add_user("ann", "staff")
     for id in ["p", "new", "later"] { _ = post_plan(ann, id, night_terms) }
     expect plans_in(post_account(ann, "acme", "p")) == "p p"
-    move(ann, "acme", "2020-01", "new")
-    move(ann, "acme", "8999-01", "later")
+    move_account(ann, "acme", "2020-01", "new")
+    move_account(ann, "acme", "8999-01", "later")
     expect plans_in(ann.get("/accounts/acme")) == "p new"
     expect plans_in(ann.get("/accounts"), "items.0.") == "p new"
     expect plans_in(ann.patch("/accounts/acme", `{"name":"Acme"}`)) == "p new"
@@ -88,7 +82,7 @@ test "a move begins at midnight on the account's own clock" {
     ann = add_user("ann", "staff")
     for id in ["p", "new"] { _ = post_plan(ann, id, night_terms) }
     _ = post_account(ann, "acme", "p", "America/New_York")
-    move(ann, "acme", "2027-02", "new")
+    move_account(ann, "acme", "2027-02", "new")
     move_clock(moment("2027-02-01T04:59:59Z") - Clock.now())
     expect plans_in(ann.get("/accounts/acme")) == "p p"
     move_clock(1s)
@@ -119,7 +113,7 @@ test "the current plan is the one that rates a call starting now" (
     move_clock(now - Clock.now())
     for place in Place.all {
       _ = post_account(ann, place.name, "a", place.zone)
-      for (month, plan) in moves { move(ann, place.name, "2027-0{month}", plan.name) }
+      for (month, plan) in moves { move_account(ann, place.name, "2027-0{month}", plan.name) }
       _ = post_calls(ann, [record(place.name, place.name, "{now}", 60)])
 
       shown = ann.get("/accounts/{place.name}").text_at("current_plan_id")

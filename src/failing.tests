@@ -4,7 +4,7 @@ import keys
 import server/scenarios { TestClient, becomes_true, kill, move_clock, start, wait }
 import server/test_db
 import ./scene {
-  ask_to_rerate, close_month, execute, flat_terms, post_calls, record, reopen_month,
+  ask_to_rerate, close_month, correct_terms, execute, flat_terms, post_calls, record, reopen_month,
   set_up_december, test_keys, with_server,
 }
 
@@ -56,7 +56,7 @@ test "whatever happens, a month lists just the accounts that keep its re-rating 
           expect ask_to_rerate(ann, "2026-12").json_at("failing") == listed
 
           // A jam only stops a re-rating that has a new price to save.
-          _ = ann.put("/plans/flat/terms", flat_terms("{at}"))
+          correct_terms(ann, "flat", flat_terms("{at}"))
           ask_to_rerate(ann, "2026-12")
           stuck = Customer.all.map(customer => customer)
         }
@@ -85,7 +85,7 @@ test "a month lists the first 100 that are failing, in the order of its statemen
     _ = post_calls(ann, List.filled_by(100, n => record("{n}", "{n}", "2026-12-10T12:00:00Z", 60)))
     set_up_jams()
     execute("insert into jammed select id from account where id <> '0'")
-    _ = ann.put("/plans/flat/terms", flat_terms("0.12"))
+    correct_terms(ann, "flat", flat_terms("0.12"))
     expect ask_to_rerate(ann, "2026-12").json_at("failing") == "[]"
 
     statements = ann.get("/periods/2026-12/statements")
@@ -102,7 +102,7 @@ test "a try that a crash cut short hasn't failed" {
   set_time_limit(5m)
   with_server(() => {
     ann = set_up_december()
-    _ = ann.put("/plans/flat/terms", flat_terms("0.12"))
+    correct_terms(ann, "flat", flat_terms("0.12"))
     ask_to_rerate(ann, "2026-12")
     wait(100ms)
     kill()

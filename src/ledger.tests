@@ -5,8 +5,9 @@ import json
 import keys
 import server/scenarios { TestClient, kill, start }
 import ./scene {
-  add_user, ask_to_rerate, close_month, post_account, post_calls, post_plan, record, reopen_month,
-  rerate_month, test_keys, totals, with_destinations, with_number, with_server,
+  add_user, ask_to_rerate, close_month, correct_terms, move_account, post_account, post_calls,
+  post_plan, record, reopen_month, rerate_month, test_keys, totals, with_destinations, with_number,
+  with_server,
 }
 
 with scenarios, Keys, keys.KeyChecks = test_keys()
@@ -240,15 +241,12 @@ fn act_on_both(ann: TestClient, edit model: Model, action: Action) {
   match action {
     :post(calls) => post_to_both(ann, edit model, calls)
     :correct(plan, offer) => {
-      expect ann.put("/plans/{plan.name}/terms", offer.terms()).status() == 200
+      correct_terms(ann, plan.name, offer.terms())
       model.change_terms(changed => changed.offers[Int(plan)] = offer)
     }
     :move(customer, month, plan) => {
-      reply = ann.put(
-        "/accounts/{customer.name}/plan-changes/{month.period}",
-        "\{\"plan_id\":\"{plan.name}\"}",
-      )
-      expect reply.status() == if customer == :nobody { 404 } else { 200 }
+      status = if customer == :nobody { 404 } else { 200 }
+      move_account(ann, customer.name, month.period, plan.name, expecting: [status])
       model.change_terms(changed => changed.moves[(customer, month)] = plan)
     }
     :correct_account(customer, name, zone) => {

@@ -5,8 +5,8 @@ import server/db
 import server/scenarios { TestClient, wait }
 import server/test_db
 import ./scene {
-  add_user, admin, ask_to_rerate, await_rerating, close_month, correct_account, execute,
-  night_terms, noon, post_calls, record, set_up, test_keys, totals, with_server,
+  add_user, admin, ask_to_rerate, await_rerating, close_month, correct_account, correct_terms,
+  execute, night_terms, noon, post_calls, record, set_up, test_keys, totals, with_server,
 }
 
 with scenarios, Keys, keys.KeyChecks = test_keys()
@@ -20,7 +20,7 @@ fn stall_rerating(ann: TestClient, stage: Stage, span: Duration, meanwhile: conc
   _ = post_calls(ann, [record("first", "berlin", noon, 60)])
 
   // This changes no charge at noon, but gives the re-rating a row to write.
-  _ = ann.put("/plans/night/terms", night_terms.replace("0.12", "0.24"))
+  correct_terms(ann, "night", night_terms.replace("0.12", "0.24"))
   execute("""
     create function gate() returns trigger language plpgsql
     as 'begin perform pg_advisory_xact_lock_shared(1); return null; end'
@@ -88,7 +88,7 @@ test "a correction reaches the statement in hand, even if its job has saved it a
     ann = set_up()
     _ = post_calls(ann, [record("second", "acme", noon, 60)])
     stall_rerating(ann, each(Stage.all), 10s, () => {
-      expect ann.put("/plans/night/terms", night_terms.replace("0.06", "0.50")).status() == 200
+      correct_terms(ann, "night", night_terms.replace("0.06", "0.50"))
     })
 
     await_rerating(ann, "2027-01")

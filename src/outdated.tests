@@ -11,9 +11,10 @@ import ./database
 import ./ledger { Reratings }
 import ./main
 import ./scene {
-  add_december_caller, add_user, ask_to_rerate, await_rerating, call_to, close_month, execute,
-  flat_terms, post_calls, post_plan, record, reopen_month, rerate_month, set_up_december,
-  set_up_world, test_keys, with_destinations, with_server, world, world_destinations, world_terms,
+  add_december_caller, add_user, ask_to_rerate, await_rerating, call_to, close_month, correct_terms,
+  execute, flat_terms, move_account, post_calls, post_plan, record, reopen_month, rerate_month,
+  set_up_december, set_up_world, test_keys, with_destinations, with_server, world,
+  world_destinations, world_terms,
 }
 import ./statement { StatementKey }
 
@@ -26,20 +27,11 @@ fn summary(period: Reply) -> Text {
 
 fn december(ann: TestClient) -> Text { summary(ann.get("/periods/2026-12")) }
 
-fn correct(ann: TestClient, plan_id: Str, terms: Str) {
-  expect ann.put("/plans/{plan_id}/terms", terms).status() == 200
-}
-
-fn move_bob(ann: TestClient, first_period: Str, plan_id: Str) {
-  reply = ann.put("/accounts/bob/plan-changes/{first_period}", "\{\"plan_id\":\"{plan_id}\"}")
-  expect reply.status() == 200
-}
-
 test "a correction outdates its plan's statements until they're re-rated" {
   with_server(() => {
     ann = set_up_december()
     expect december(ann) == "open 2.40 0"
-    correct(ann, "flat", flat_terms("0.12"))
+    correct_terms(ann, "flat", flat_terms("0.12"))
     _ = post_calls(ann, [record("late", "acme-1", "2026-12-10T13:00:00Z", 60)])
     expect december(ann) == "open 2.52 2"
     expect close_month(ann, "2026-12", expecting: [409]).text_at("code") == "period_outdated"
@@ -63,7 +55,7 @@ test "any difference in the terms counts, even if it changes no charge" {
       ("half_up", "half_even"),
     )
     ann = set_up_december()
-    correct(ann, "flat", flat_terms("1.20").replace(field, corrected))
+    correct_terms(ann, "flat", flat_terms("1.20").replace(field, corrected))
     expect december(ann) == "open 2.40 2"
   })
 }
@@ -71,11 +63,11 @@ test "any difference in the terms counts, even if it changes no charge" {
 test "only a change to an account's terms for the month outdates its statement" {
   with_server(() => {
     ann = set_up_december()
-    for price in ["1.20", "1.2"] { correct(ann, "flat", flat_terms(price)) }
-    correct(ann, "dear", flat_terms("3.00"))
-    move_bob(ann, "2027-01", "dear")
+    for price in ["1.20", "1.2"] { correct_terms(ann, "flat", flat_terms(price)) }
+    correct_terms(ann, "dear", flat_terms("3.00"))
+    move_account(ann, "bob", "2027-01", "dear")
     expect december(ann) == "open 2.40 0"
-    move_bob(ann, "2026-11", "dear")
+    move_account(ann, "bob", "2026-11", "dear")
     expect december(ann) == "open 2.40 1"
     rerate_month(ann, "2026-12")
     expect december(ann) == "open 4.20 0"
@@ -86,16 +78,16 @@ test "a move to equal terms outdates nothing, and then only the new plan's corre
   with_server(() => {
     ann = set_up_december()
     _ = post_plan(ann, "twin", flat_terms("1.20"))
-    move_bob(ann, "2026-12", "twin")
+    move_account(ann, "bob", "2026-12", "twin")
 
     // December's own move outranks the first of these, and the second comes after it.
-    for period in ["2026-11", "2027-01"] { move_bob(ann, period, "dear") }
-    correct(ann, "dear", flat_terms("3.00"))
+    for period in ["2026-11", "2027-01"] { move_account(ann, "bob", period, "dear") }
+    correct_terms(ann, "dear", flat_terms("3.00"))
     expect december(ann) == "open 2.40 0"
 
-    correct(ann, "flat", flat_terms("0.12"))
+    correct_terms(ann, "flat", flat_terms("0.12"))
     expect december(ann) == "open 2.40 1"
-    correct(ann, "twin", flat_terms("0.12"))
+    correct_terms(ann, "twin", flat_terms("0.12"))
     expect december(ann) == "open 2.40 2"
   })
 }
@@ -103,7 +95,7 @@ test "a move to equal terms outdates nothing, and then only the new plan's corre
 test "changing the terms back mends nothing, and a later statement isn't outdated" {
   with_server(() => {
     ann = set_up_december()
-    for price in ["0.12", "1.20"] { correct(ann, "flat", flat_terms(price)) }
+    for price in ["0.12", "1.20"] { correct_terms(ann, "flat", flat_terms(price)) }
     expect december(ann) == "open 2.40 2"
     add_december_caller(ann, "new", "New")
     expect december(ann) == "open 3.60 2"
@@ -116,14 +108,14 @@ test "moving an account back mends nothing, and nor does moving it on to equal t
     ann = set_up_december()
     _ = post_plan(ann, "twin", flat_terms("1.20"))
     for plan_id in ["dear", "flat", "twin"] {
-      move_bob(ann, "2026-12", plan_id)
+      move_account(ann, "bob", "2026-12", plan_id)
       expect december(ann) == "open 2.40 1"
     }
 
-    correct(ann, "flat", flat_terms("0.12"))
+    correct_terms(ann, "flat", flat_terms("0.12"))
     rerate_month(ann, "2026-12")
-    for price in ["0.60", "1.20"] { correct(ann, "twin", flat_terms(price)) }
-    move_bob(ann, "2027-01", "dear")
+    for price in ["0.60", "1.20"] { correct_terms(ann, "twin", flat_terms(price)) }
+    move_account(ann, "bob", "2027-01", "dear")
     expect december(ann) == "open 1.32 1"
   })
 }
@@ -132,8 +124,8 @@ test "a change while a month is closed counts once it's reopened" {
   with_server(() => {
     (ann, is_undone) = (set_up_december(), each(false, true))
     expect summary(close_month(ann, "2026-12")) == "closed 2.40 0"
-    correct(ann, "flat", flat_terms("1.20").replace("half_up", "up"))
-    if is_undone { correct(ann, "flat", flat_terms("1.20")) }
+    correct_terms(ann, "flat", flat_terms("1.20").replace("half_up", "up"))
+    if is_undone { correct_terms(ann, "flat", flat_terms("1.20")) }
     expect december(ann) == "closed 2.40 0"
     expect summary(close_month(ann, "2026-12")) == "closed 2.40 0"
     expect summary(reopen_month(ann, "2026-12")) == "open 2.40 2"
@@ -144,13 +136,13 @@ test "a change while a month is closed counts once it's reopened" {
 test "staff can close a month as it's rated, and it shows how it was closed" {
   with_server(() => {
     ann = set_up_december()
-    correct(ann, "flat", flat_terms("0.12"))
+    correct_terms(ann, "flat", flat_terms("0.12"))
     add_december_caller(ann, "new", "New")
     refused = ann.post("/periods/2026-12/close?as_rated=false", "")
     expect refused.status() == 409 and refused.text_at("code") == "period_outdated"
     expect summary(close_month(ann, "2026-12", as_rated: true)) == "closed 2.52 2"
 
-    correct(ann, "flat", flat_terms("0.60"))
+    correct_terms(ann, "flat", flat_terms("0.60"))
     for as_rated in [false, true] {
       expect summary(close_month(ann, "2026-12", as_rated)) == "closed 2.52 2"
     }
@@ -171,7 +163,7 @@ test "as_rated is true or false, and nothing else" {
 test "a month can't close during a re-rating, even as it's rated" {
   with_server(() => {
     ann = set_up_december()
-    correct(ann, "flat", flat_terms("0.12"))
+    correct_terms(ann, "flat", flat_terms("0.12"))
     execute("alter table statement add constraint jam check (account_id <> 'bob') not valid")
     ask_to_rerate(ann, "2026-12")
     wait(5s)
@@ -181,7 +173,7 @@ test "a month can't close during a re-rating, even as it's rated" {
         == "period_rerating"
     }
 
-    correct(ann, "flat", flat_terms("0.60"))
+    correct_terms(ann, "flat", flat_terms("0.60"))
     execute("alter table statement drop constraint jam")
     await_rerating(ann, "2026-12")
     expect december(ann) == "open 1.20 0"
@@ -195,9 +187,9 @@ fn outdated_by(terms: Str, is_by_move: Bool) -> Int {
   _ = post_calls(ann, [call_to("c6", none)])
   if is_by_move {
     expect post_plan(ann, "other", terms).status() == 201
-    expect ann.put("/accounts/acme/plan-changes/2026-11", `{"plan_id":"other"}`).status() == 200
+    move_account(ann, "acme", "2026-11", "other")
   } else {
-    correct(ann, "world", terms)
+    correct_terms(ann, "world", terms)
   }
 
   ann.get("/periods/2026-12").int_at("outdated")
@@ -270,9 +262,9 @@ test "a re-rating that an earlier release began is finished" {
 // ## Requests at the same time
 fn raise_bobs_price(ann: TestClient, is_by_move: Bool) {
   if is_by_move {
-    move_bob(ann, "2026-12", "dear")
+    move_account(ann, "bob", "2026-12", "dear")
   } else {
-    correct(ann, "flat", flat_terms("2.40"))
+    correct_terms(ann, "flat", flat_terms("2.40"))
   }
 }
 

@@ -1,8 +1,8 @@
 import keys
 import server/scenarios
 import ./scene {
-  add_user, night_terms, post_plan, set_up_world, test_keys, with_destinations, with_server, world,
-  world_terms,
+  add_user, correct_terms, night_terms, post_plan, set_up_world, test_keys, with_destinations,
+  with_server, world, world_terms,
 }
 
 with scenarios, Keys, keys.KeyChecks = test_keys()
@@ -15,9 +15,9 @@ test "staff define a plan and correct it" {
     expect ann.get("/plans/night").text_at("terms.peak_windows.0.until") == "06:00:00"
 
     corrected = night_terms.replace("0.12", "0.123456")
-    expect ann.put("/plans/night/terms", corrected).status() == 200
+    correct_terms(ann, "night", corrected)
     expect ann.get("/plans").json_at("items.0.terms.peak_price") == "0.123456"
-    expect ann.put("/plans/day/terms", corrected).status() == 404
+    correct_terms(ann, "day", corrected, expecting: [404])
     expect ann.get("/plans/day").status() == 404
   })
 }
@@ -55,7 +55,7 @@ test "a plan shows its destinations, and what it shows can be sent back" {
         + `"connection_fee":0.000000}`
     expect shown.int_at("terms.destinations.2.minimum_seconds") == 0
     expect ann.get("/plans").json_at("items.0.terms") == shown.json_at("terms")
-    expect ann.put("/plans/world/terms", shown.json_at("terms")).body == shown.body
+    expect correct_terms(ann, "world", shown.json_at("terms")).body == shown.body
     expect post_plan(ann, "night", night_terms).json_at("terms.destinations") == "[]"
   })
 }
@@ -65,12 +65,12 @@ test "a correction only removes a plan's destinations if it says so" {
     ann = set_up_world()
     before = ann.get("/plans/world").body
     for silent in [night_terms, with_destinations(night_terms, []).replace("[]", "null")] {
-      expect ann.put("/plans/world/terms", silent).status() == 400
+      correct_terms(ann, "world", silent, expecting: [400])
       expect ann.get("/plans/world").body == before
     }
 
     for terms in [with_destinations(night_terms, []), copy world_terms] {
-      expect ann.put("/plans/world/terms", terms).json_at("terms.destinations") == "[]"
+      expect correct_terms(ann, "world", terms).json_at("terms.destinations") == "[]"
       expect ann.get("/plans/world").json_at("terms.destinations") == "[]"
     }
   })
@@ -117,7 +117,7 @@ test "destinations that make no sense, or are too many, are refused and change n
     too_large = [large_terms(501, 501), large_terms(500, 5001), large_terms(1, 5001)]
     for terms in faults.map(((good, bad)) => world.replace(good, bad)) + too_large {
       expect post_plan(ann, "other", terms).status() == 400
-      expect ann.put("/plans/world/terms", terms).status() == 400
+      correct_terms(ann, "world", terms, expecting: [400])
     }
 
     expect ann.get("/plans").body == before
@@ -128,7 +128,7 @@ test "a plan can have 500 destinations and 5,000 prefixes" {
   with_server(() => {
     (ann, terms) = (set_up_world(), large_terms(500, 5000))
     expect post_plan(ann, "other", terms).status() == 201
-    expect ann.put("/plans/world/terms", terms).status() == 200
+    correct_terms(ann, "world", terms)
     for id in ["other", "world"] {
       shown = ann.get("/plans/{id}")
       expect shown.int_at("terms.destinations.size") == 500

@@ -7,9 +7,9 @@ import server/test_db
 import ./database
 import ./main
 import ./scene {
-  add_user, call_to, close_month, post_account, post_calls, post_plan, record, rerate_month,
-  set_up_world, six_calls, test_keys, totals, with_destinations, with_number, with_server, world,
-  world_destinations, world_terms,
+  add_user, call_to, close_month, correct_terms, move_account, post_account, post_calls, post_plan,
+  record, rerate_month, set_up_world, six_calls, test_keys, totals, with_destinations, with_number,
+  with_server, world, world_destinations, world_terms,
 }
 
 with scenarios, Keys, keys.KeyChecks = test_keys()
@@ -22,7 +22,6 @@ fn priced(ann: TestClient, id: Str) -> Text {
     .join(" ")
 }
 
-fn correct(ann: TestClient, terms: Str) -> Int { ann.put("/plans/world/terms", terms).status() }
 fn outdated(ann: TestClient) -> Int { ann.get("/periods/2026-12").int_at("outdated") }
 
 test "a call has the destination with its longest prefix, whichever is listed first" {
@@ -74,7 +73,7 @@ test "a call of no seconds pays no fee, even if it's billed a minimum" {
     expect priced(ann, "mobile") == "uk-mobile 0 0.000000 0.000000"
     expect priced(ann, "short") == "abroad 60 0.000000 2.400000"
 
-    _ = correct(ann, world.replace(`"minimum_seconds":0`, `"minimum_seconds":10`))
+    correct_terms(ann, "world", world.replace(`"minimum_seconds":0`, `"minimum_seconds":10`))
     rerate_month(ann, "2026-12")
     expect priced(ann, "mobile") == "uk-mobile 10 0.000000 0.150000"
   })
@@ -104,7 +103,7 @@ test "each call in a batch is matched in the plan of its own account and month" 
     ann = set_up_world()
     _ = post_plan(ann, "other", world.replace(`"uk"`, `"gb"`).replace("+447", "+448"))
     _ = post_account(ann, "bob", "other")
-    _ = ann.put("/accounts/acme/plan-changes/2027-01", `{"plan_id":"other"}`)
+    move_account(ann, "acme", "2027-01", "other")
     _ = post_calls(ann, [
       call_to("own", "+447"),
       with_number(record("moved", "acme", "2027-01-10T12:00:00Z", 70), `"+447"`),
@@ -113,7 +112,7 @@ test "each call in a batch is matched in the plan of its own account and month" 
     expect priced(ann, "own") == "uk-mobile 70 0.050000 1.100000"
     for id in ["moved", "bobs"] { expect priced(ann, id) == "gb 90 0.000000 0.450000" }
 
-    _ = ann.put("/accounts/acme/plan-changes/2026-12", `{"plan_id":"other"}`)
+    move_account(ann, "acme", "2026-12", "other")
     rerate_month(ann, "2026-12")
     expect priced(ann, "own") == "gb 90 0.000000 0.450000"
   })
@@ -124,20 +123,21 @@ test "a call keeps its destination until it's re-rated, which matches its number
     ann = set_up_world()
     _ = post_calls(ann, six_calls())
     others = world_destinations.filter(destination => not destination.contains("uk-mobile"))
-    expect correct(ann, with_destinations(world_terms, others)) == 200
+    correct_terms(ann, "world", with_destinations(world_terms, others))
     expect priced(ann, "c2") == "uk-mobile 70 0.050000 1.100000" and outdated(ann) == 1
     expect close_month(ann, "2026-12", expecting: [409]).text_at("code") == "period_outdated"
 
     rerate_month(ann, "2026-12")
     expect priced(ann, "c2") == "uk 90 0.000000 0.450000" and totals() == ["2026-12 acme 6 6.06"]
-    expect correct(ann, world_terms) == 400 and outdated(ann) == 0
+    correct_terms(ann, "world", world_terms, expecting: [400])
+    expect outdated(ann) == 0
 
-    expect correct(ann, with_destinations(world_terms, [])) == 200
+    correct_terms(ann, "world", with_destinations(world_terms, []))
     rerate_month(ann, "2026-12")
     expect priced(ann, "c2") == "null 90 0.000000 0.180000" and totals() == ["2026-12 acme 6 1.08"]
     expect ann.get("/calls/c2").text_at("called_number") == "+447700900123"
 
-    expect correct(ann, world) == 200
+    correct_terms(ann, "world", world)
     rerate_month(ann, "2026-12")
     expect totals() == ["2026-12 acme 6 6.71"]
   })
@@ -147,7 +147,7 @@ test "a minimum or an increment that a destination leaves out follows the plan's
   with_server(() => {
     ann = set_up_world()
     own = world_terms.replace(":60", ":130").replace(":30", ":50")
-    expect correct(ann, with_destinations(own, world_destinations)) == 200
+    correct_terms(ann, "world", with_destinations(own, world_destinations))
     _ = post_calls(ann, six_calls() + [call_to("uk", "+44", 131), call_to("abroad", "+1", 131)])
     billed =
       ["c1", "c2", "c3", "uk", "abroad"].map(id => ann.get("/calls/{id}").int_at("billed_seconds"))
@@ -162,8 +162,11 @@ test "a batch that races a correction gets all of the old terms or all of the ne
     statuses = simulate(only: [], () => {
       tasks.map_index(3, n => {
         if n == poster { return post_calls(ann, six_calls()).status() }
-        if n == (poster + 1) % 3 { return correct(ann, world.replace("0.12", "0.24")) }
-        correct(ann, world_terms)
+        if n == (poster + 1) % 3 {
+          return correct_terms(ann, "world", world.replace("0.12", "0.24")).status()
+        }
+
+        correct_terms(ann, "world", world_terms, expecting: [200, 400]).status()
       })
     })
 
@@ -199,7 +202,8 @@ test "the upgrade changes no amount, and outdates nothing" {
     expect post_calls(ann, [call_to("c6", none)]).int_at("duplicates") == 1
 
     for terms in [with_destinations(world_terms, []), copy world_terms] {
-      expect correct(ann, terms) == 200 and outdated(ann) == 0
+      correct_terms(ann, "world", terms)
+      expect outdated(ann) == 0
     }
 
     expect close_month(ann, "2026-12").json_at("amount_due") == "0.18"

@@ -5,9 +5,9 @@ import server/db
 import server/scenarios { TestClient, kill, move_clock, start, wait }
 import server/test_db
 import ./scene {
-  admin, ask_to_rerate, await_rerating, close_month, correct_account, execute, night_terms, noon,
-  post_account, post_calls, post_plan, record, reopen_month, rerate_month, set_up, test_keys,
-  totals, with_server,
+  admin, ask_to_rerate, await_rerating, close_month, correct_account, correct_terms, execute,
+  move_account, night_terms, noon, post_account, post_calls, post_plan, record, reopen_month,
+  rerate_month, set_up, test_keys, totals, with_server,
 }
 import ./statement { StatementKey }
 
@@ -24,7 +24,7 @@ fn set_up_correction() -> TestClient {
 
   corrected =
     night_terms.replace("0.12", "0.104").replace("half_up", "up").replace("06:00", "12:30")
-  expect ann.put("/plans/night/terms", corrected).status() == 200
+  correct_terms(ann, "night", corrected)
   ann
 }
 
@@ -122,7 +122,7 @@ test "calls that are posted during a re-rating are all kept" {
 fn interrupt_rerating(meanwhile: fn(TestClient)) {
   ann = set_up()
   _ = post_calls(ann, [record("a", "acme", noon, 60), record("b", "berlin", noon, 60)])
-  _ = ann.put("/plans/night/terms", night_terms.replace("0.06", "0.12"))
+  correct_terms(ann, "night", night_terms.replace("0.06", "0.12"))
   execute("alter table statement add constraint jam check (account_id <> 'berlin') not valid")
   ask_to_rerate(ann, "2027-01")
   wait(5s)
@@ -142,9 +142,7 @@ const half_dollar_terms: Text = night_terms.replace("0.06", "0.50")
 
 test "a correction during a re-rating reaches the statements that it had already done" {
   with_server(() => {
-    interrupt_rerating(ann => {
-      expect ann.put("/plans/night/terms", half_dollar_terms).status() == 200
-    })
+    interrupt_rerating(ann => { correct_terms(ann, "night", half_dollar_terms) })
 
     expect totals() == ["2027-01 acme 1 0.50", "2027-01 berlin 1 0.50"]
   })
@@ -153,7 +151,7 @@ test "a correction during a re-rating reaches the statements that it had already
 test "a second re-rating during the first counts each statement once" {
   with_server(() => {
     interrupt_rerating(ann => {
-      _ = ann.put("/plans/night/terms", half_dollar_terms)
+      correct_terms(ann, "night", half_dollar_terms)
       expect ask_to_rerate(ann, "2027-01").int_at("awaiting_rerating") == 2
     })
 
@@ -183,10 +181,10 @@ test "a move to another plan during a re-rating is followed, as is a correction 
     is_corrected = each(false, true)
     interrupt_rerating(ann => {
       _ = post_plan(ann, "dear", half_dollar_terms)
-      expect ann.put("/accounts/acme/plan-changes/2027-01", `{"plan_id":"dear"}`).status() == 200
+      move_account(ann, "acme", "2027-01", "dear")
       wait(5s)
       if is_corrected {
-        _ = ann.put("/plans/dear/terms", night_terms.replace("0.06", "0.70"))
+        correct_terms(ann, "dear", night_terms.replace("0.06", "0.70"))
       }
     })
 
@@ -203,7 +201,7 @@ test "a correction during a re-rating reaches the period's newest calls, and no 
         record("c", "new", noon, 60),
         record("d", "acme", "2027-02-10T12:00:00Z", 60),
       ])
-      _ = ann.put("/plans/night/terms", half_dollar_terms)
+      correct_terms(ann, "night", half_dollar_terms)
     })
 
     expect totals() == [
@@ -226,7 +224,7 @@ test "a correction of another plan gives a re-rating no more to do" {
   with_server(() => {
     interrupt_rerating(ann => {
       _ = post_plan(ann, "unused", night_terms)
-      _ = ann.put("/plans/unused/terms", half_dollar_terms)
+      correct_terms(ann, "unused", half_dollar_terms)
       expect ann.get("/periods/2027-01").int_at("awaiting_rerating") == 1
     })
   })
@@ -238,7 +236,7 @@ test "a correction that races a re-rating and a batch leaves like calls at one p
     (ann, delay) = (set_up(), each(0ms, 500ms))
     _ = post_account(ann, "new", "night")
     _ = post_calls(ann, [record("a", "acme", noon, 60), record("b", "berlin", noon, 60)])
-    _ = ann.put("/plans/night/terms", night_terms.replace("0.06", "0.12"))
+    correct_terms(ann, "night", night_terms.replace("0.06", "0.12"))
     statuses = simulate(only: [], () => {
       tasks.map_index(3, n => {
         if n == 0 { return ask_to_rerate(ann, "2027-01").status() }
@@ -247,7 +245,7 @@ test "a correction that races a re-rating and a batch leaves like calls at one p
         }
 
         wait(delay)
-        ann.put("/plans/night/terms", half_dollar_terms).status()
+        correct_terms(ann, "night", half_dollar_terms).status()
       })
     })
 
@@ -279,12 +277,11 @@ test "whatever interrupts a re-rating, its work doesn't pile up, and it ends at 
         match interruption {
           :rerate => ask_to_rerate(ann, "2027-01")
           :correct(plan, price) => {
-            _ = ann.put("/plans/{plan.name}/terms", night_terms.replace("0.06", "0.{price}"))
+            correct_terms(ann, plan.name, night_terms.replace("0.06", "0.{price}"))
             prices[Int(plan)] = price
           }
           :move(customer, plan) => {
-            body = "\{\"plan_id\":\"{plan.name}\"}"
-            _ = ann.put("/accounts/{customer.name}/plan-changes/2027-01", body)
+            move_account(ann, customer.name, "2027-01", plan.name)
             plans[Int(customer)] = plan
           }
           :pause => wait(2s)
@@ -324,7 +321,7 @@ fn rerate_one_call() -> Bool {
 fn set_up_half_rerated() -> TestClient {
   ann = set_up()
   _ = post_calls(ann, ["a", "b", "c", "last"].map(id => record(id, "acme", noon, 60)))
-  _ = ann.put("/plans/night/terms", night_terms.replace("0.06", "0.12"))
+  correct_terms(ann, "night", night_terms.replace("0.06", "0.12"))
   execute("alter table rated_call add constraint jam check (id <> 'last') not valid")
   ask_to_rerate(ann, "2027-01")
   for _ in 0..2 { expect not rerate_one_call() }
@@ -379,11 +376,11 @@ test "whatever comes between a statement's pages, it adds up, and ends at the ne
         }
         :rerate => ask_to_rerate(ann, "2027-01")
         :correct(corrected, price) => {
-          _ = ann.put("/plans/{corrected.name}/terms", night_terms.replace("0.06", "0.{price}"))
+          correct_terms(ann, corrected.name, night_terms.replace("0.06", "0.{price}"))
           prices[Int(corrected)] = price
         }
         :move(next) => {
-          _ = ann.put("/accounts/acme/plan-changes/2027-01", "\{\"plan_id\":\"{next.name}\"}")
+          move_account(ann, "acme", "2027-01", next.name)
           plan = next
         }
         :other_zone => {
@@ -423,7 +420,7 @@ test "a job saves each page as it goes, and one that's stuck doesn't hold up ano
       record("last", "acme", noon, 60),
       record("later", "acme", "2027-02-10T12:00:00Z", 60),
     ])
-    _ = ann.put("/plans/night/terms", half_dollar_terms)
+    correct_terms(ann, "night", half_dollar_terms)
     execute("alter table rated_call add constraint jam check (id <> 'last') not valid")
     for period in ["2027-01", "2027-02"] { ask_to_rerate(ann, period) }
     wait(5s)

@@ -151,9 +151,29 @@ pub fn post_calls(client: TestClient, records: [Text]) -> Reply {
 // ## What staff do next
 // The `post_` helpers above leave the reply to the test. These fail it, unless the request succeeds
 // or has a status that the test says it's `expecting`.
-fn checked(take reply: Reply, expecting: [Int]) -> Reply {
+fn checked(take reply: Reply, expecting: [Int]) -> ignorable Reply {
   expect expecting.has(reply.status())
   reply
+}
+
+pub fn correct_terms(
+  client: TestClient,
+  plan_id: Str,
+  terms: Str,
+  expecting: [Int] = [200],
+) -> ignorable Reply {
+  checked(client.put("/plans/{plan_id}/terms", terms), expecting)
+}
+
+pub fn move_account(
+  client: TestClient,
+  id: Str,
+  first_period: Str,
+  plan_id: Str,
+  expecting: [Int] = [200],
+) {
+  body = json.object().text("plan_id", plan_id).finish()
+  checked(client.put("/accounts/{id}/plan-changes/{first_period}", body), expecting)
 }
 
 // Corrects one of an account's fields.

@@ -3,8 +3,8 @@ import keys
 import tasks
 import server/scenarios { TestClient, anonymous }
 import ./scene {
-  add_user, ask_to_rerate, call_to, close_month, post_account, post_calls, record, set_up_world,
-  six_calls, test_keys, with_number, with_server, world,
+  add_user, ask_to_rerate, call_to, close_month, correct_terms, post_account, post_calls, record,
+  set_up_world, six_calls, test_keys, with_number, with_server, world,
 }
 
 with scenarios, Keys, keys.KeyChecks = test_keys()
@@ -25,7 +25,7 @@ test "a statement has an item for each destination that its calls were rated wit
   with_server(() => {
     ann = set_up_world()
     _ = post_calls(ann, six_calls())
-    _ = ann.put("/plans/world/terms", world.replace(`"uk"`, `"gb"`))
+    correct_terms(ann, "world", world.replace(`"uk"`, `"gb"`))
     expect items(ann) == [
       "null,2,180,0.360000,21600000",
       "abroad,1,120,4.800000,288000000",
@@ -46,7 +46,7 @@ test "a statement's items add up to it, even while calls are posted and re-rated
   with_server(() => {
     (ann, fay) = (set_up_world(), add_user("fay", "finance"))
     _ = post_calls(ann, six_calls()[..2])
-    _ = ann.put("/plans/world/terms", world.replace("+447", "+448"))
+    correct_terms(ann, "world", world.replace("+447", "+448"))
     _ = simulate(
       only: [],
       () => tasks.all(
@@ -81,7 +81,7 @@ test "finance downloads a closed month's items, under the names that they were r
     expect early.status() == 409 and early.text_at("code") == "period_open"
 
     close_month(ann, "2026-12")
-    expect ann.put("/plans/world/terms", world.replace(`"uk"`, `"gb"`)).status() == 200
+    correct_terms(ann, "world", world.replace(`"uk"`, `"gb"`))
     lines: List<Text> = [
       header,
       "acme,,2,180,0.360000,21600000",

@@ -1,8 +1,8 @@
 import keys
 import server/scenarios { anonymous }
 import ./scene {
-  add_user, admin, ask_to_rerate, close_month, night_terms, post_account, post_calls, post_plan,
-  record, reopen_month, set_up, test_keys, with_server,
+  add_user, admin, ask_to_rerate, close_month, correct_terms, move_account, night_terms,
+  post_account, post_calls, post_plan, record, reopen_month, set_up, test_keys, with_server,
 }
 
 with scenarios, Keys, keys.KeyChecks = test_keys()
@@ -44,15 +44,15 @@ test "finance may read everything and write nothing, and a stranger may do neith
 
       for reply in [
         post_plan(client, "day", night_terms),
-        client.put("/plans/night/terms", night_terms),
         post_account(client, "new", "night"),
         client.patch("/accounts/acme", `{"name":"Acme"}`),
-        client.put("/accounts/acme/plan-changes/2027-02", `{"plan_id":"night"}`),
         post_calls(client, []),
       ] {
         expect reply.status() == write_status
       }
 
+      correct_terms(client, "night", night_terms, expecting: [write_status])
+      move_account(client, "acme", "2027-02", "night", expecting: [write_status])
       ask_to_rerate(client, "2027-02", expecting: [write_status])
       close_month(client, "2027-02", expecting: [write_status])
       reopen_month(client, "2027-01", expecting: [write_status])
