@@ -4,24 +4,14 @@ import keys
 import server/scenarios { TestClient, becomes_true, kill, move_clock, start, wait }
 import server/test_db
 import ./scene {
-  ask_to_rerate, close_month, correct_terms, execute, flat_terms, post_calls, record, reopen_month,
-  set_up_december, test_keys, with_server,
+  ask_to_rerate, close_month, correct_terms, execute, flat_terms, jam, post_calls, record,
+  reopen_month, set_up_december, test_keys, unjam, with_server,
 }
 
 with scenarios, Keys, keys.KeyChecks = test_keys()
 
 fn failing(ann: TestClient, period: Str = "2026-12") -> Text {
   ann.get("/periods/{period}").json_at("failing")
-}
-
-// Has the database refuse to save the calls of any account in the table `jammed`.
-fn set_up_jams() {
-  execute("create table jammed (id text)")
-  execute("""
-    create function is_jammed(text) returns boolean language sql
-    as 'select $1 in (select id from jammed)'
-    """)
-  execute("alter table rated_call add constraint jam check (not is_jammed(account_id))")
 }
 
 // These are in the order of their statements.
@@ -39,17 +29,16 @@ test "whatever happens, a month lists just the accounts that keep its re-rating 
   with_server(() => {
     ann = set_up_december()
     _ = post_calls(ann, [record("later", "bob", "2027-01-10T12:00:00Z", 60)])
-    set_up_jams()
     var jammed = Set<Customer>(), stuck = List<Customer>()
     for at, event in events {
       listed = failing(ann)
       match event {
         :jam(customer) => {
-          execute("insert into jammed values ({customer.id})")
+          jam(:statements(customer.id))
           jammed.add(customer)
         }
         :free(customer) => {
-          execute("delete from jammed where id = {customer.id}")
+          unjam(:statements(customer.id))
           _ = jammed.swap_remove(customer)
         }
         :rerate => {
@@ -83,18 +72,17 @@ test "a month lists the first 100 that are failing, in the order of its statemen
     ann = set_up_december()
     execute("insert into account select n, 'A', 'UTC', 'flat' from generate_series(0, 99) n")
     _ = post_calls(ann, List.filled_by(100, n => record("{n}", "{n}", "2026-12-10T12:00:00Z", 60)))
-    set_up_jams()
-    execute("insert into jammed select id from account where id <> '0'")
+    statements = ann.get("/periods/2026-12/statements")
+    all_but_first = List.filled_by(101, n => statements.text_at("items.{n + 1}.account_id"))
+    for id in all_but_first { jam(:statements(id)) }
     correct_terms(ann, "flat", flat_terms("0.12"))
     expect ask_to_rerate(ann, "2026-12").json_at("failing") == "[]"
 
-    statements = ann.get("/periods/2026-12/statements")
-    expected = List.filled_by(100, n => statements.text_at("items.{n + 1}.account_id"))
     expect becomes_true(5m, () => {
       test_db.rows("select 1 from st_jobs where last_error is null").is_empty()
     })
 
-    expect failing(ann) == json.encode(expected)
+    expect failing(ann) == json.encode(all_but_first[..100])
   })
 }
 

@@ -12,8 +12,8 @@ import ./ledger { Reratings }
 import ./main
 import ./scene {
   add_december_caller, add_user, ask_to_rerate, await_rerating, call_to, close_month, correct_terms,
-  execute, flat_terms, move_account, post_calls, post_plan, record, reopen_month, rerate_month,
-  set_up_december, set_up_world, test_keys, with_destinations, with_server, world,
+  flat_terms, jam, move_account, post_calls, post_plan, record, reopen_month, rerate_month,
+  set_up_december, set_up_world, test_keys, unjam, with_destinations, with_server, world,
   world_destinations, world_terms,
 }
 import ./statement { StatementKey }
@@ -164,7 +164,7 @@ test "a month can't close during a re-rating, even as it's rated" {
   with_server(() => {
     ann = set_up_december()
     correct_terms(ann, "flat", flat_terms("0.12"))
-    execute("alter table statement add constraint jam check (account_id <> 'bob') not valid")
+    jam(:statements("bob"))
     ask_to_rerate(ann, "2026-12")
     wait(5s)
     expect december(ann) == "rerating 1.32 1"
@@ -174,7 +174,7 @@ test "a month can't close during a re-rating, even as it's rated" {
     }
 
     correct_terms(ann, "flat", flat_terms("0.60"))
-    execute("alter table statement drop constraint jam")
+    unjam(:statements("bob"))
     await_rerating(ann, "2026-12")
     expect december(ann) == "open 1.20 0"
     expect summary(close_month(ann, "2026-12")) == "closed 1.20 0"

@@ -5,9 +5,9 @@ import server/db
 import server/scenarios { TestClient, kill, move_clock, start, wait }
 import server/test_db
 import ./scene {
-  admin, ask_to_rerate, await_rerating, close_month, correct_account, correct_terms, execute,
+  admin, ask_to_rerate, await_rerating, close_month, correct_account, correct_terms, jam,
   move_account, night_terms, noon, post_account, post_calls, post_plan, record, reopen_month,
-  rerate_month, set_up, test_keys, totals, with_server,
+  rerate_month, set_up, test_keys, totals, unjam, with_server,
 }
 import ./statement { StatementKey }
 
@@ -69,18 +69,14 @@ test "a job that runs late leaves a period alone, whether it's closed or open" {
 test "a period doesn't close half re-rated, and a restart doesn't lose the work" {
   with_server(() => {
     ann = set_up_correction()
-    with db.Pool = db.new_pool(), db.Db = test_db.of_scene() {
-      // This keeps the first statement's job failing.
-      _ = db.execute("alter table statement add constraint jam check (amount_due < 0.10)")
-      expect ask_to_rerate(ann, "2027-01").text_at("status") == "rerating"
-      wait(5m)
-      expect ann.get("/periods/2027-01").int_at("awaiting_rerating") == 1
-      expect close_month(ann, "2027-01", expecting: [409]).text_at("code") == "period_rerating"
+    jam(:statements("acme"))
+    expect ask_to_rerate(ann, "2027-01").text_at("status") == "rerating"
+    wait(5m)
+    expect ann.get("/periods/2027-01").int_at("awaiting_rerating") == 1
+    expect close_month(ann, "2027-01", expecting: [409]).text_at("code") == "period_rerating"
 
-      kill()
-      _ = db.execute("alter table statement drop constraint jam")
-    }
-
+    kill()
+    unjam(:statements("acme"))
     start([])
     await_rerating(ann, "2027-01")
     close_month(ann, "2027-01")
@@ -123,7 +119,7 @@ fn interrupt_rerating(meanwhile: fn(TestClient)) {
   ann = set_up()
   _ = post_calls(ann, [record("a", "acme", noon, 60), record("b", "berlin", noon, 60)])
   correct_terms(ann, "night", night_terms.replace("0.06", "0.12"))
-  execute("alter table statement add constraint jam check (account_id <> 'berlin') not valid")
+  jam(:statements("berlin"))
   ask_to_rerate(ann, "2027-01")
   wait(5s)
   expect totals() == ["2027-01 acme 1 0.12", "2027-01 berlin 1 0.06"]
@@ -131,7 +127,7 @@ fn interrupt_rerating(meanwhile: fn(TestClient)) {
   meanwhile(ann)
   wait(5s)
   expect close_month(ann, "2027-01", expecting: [409]).text_at("code") == "period_rerating"
-  execute("alter table statement drop constraint jam")
+  unjam(:statements("berlin"))
   move_clock(1m)  // to the failed job's next try
 
   await_rerating(ann, "2027-01")
@@ -322,7 +318,7 @@ fn set_up_half_rerated() -> TestClient {
   ann = set_up()
   _ = post_calls(ann, ["a", "b", "c", "last"].map(id => record(id, "acme", noon, 60)))
   correct_terms(ann, "night", night_terms.replace("0.06", "0.12"))
-  execute("alter table rated_call add constraint jam check (id <> 'last') not valid")
+  jam(:call("last"))
   ask_to_rerate(ann, "2027-01")
   for _ in 0..2 { expect not rerate_one_call() }
   expect totals() == ["2027-01 acme 4 0.36"]
@@ -330,7 +326,7 @@ fn set_up_half_rerated() -> TestClient {
 }
 
 fn finish_rerating(ann: TestClient) {
-  execute("alter table rated_call drop constraint jam")
+  unjam(:call("last"))
   move_clock(1m)  // to the failed job's next try
   await_rerating(ann, "2027-01")
   close_month(ann, "2027-01")
@@ -421,7 +417,7 @@ test "a job saves each page as it goes, and one that's stuck doesn't hold up ano
       record("later", "acme", "2027-02-10T12:00:00Z", 60),
     ])
     correct_terms(ann, "night", half_dollar_terms)
-    execute("alter table rated_call add constraint jam check (id <> 'last') not valid")
+    jam(:call("last"))
     for period in ["2027-01", "2027-02"] { ask_to_rerate(ann, period) }
     wait(5s)
     expect totals() == ["2027-01 acme 1001 500.06", "2027-02 acme 1 0.50"]

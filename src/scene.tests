@@ -226,3 +226,36 @@ pub fn totals() -> List<Text> {
 pub fn execute(statement: sql.Statement) {
   with db.Pool = db.new_pool(), db.Db = test_db.of_scene() { _ = db.execute(statement) }
 }
+
+// An account's statements, or the call that has this id.
+pub type Jam = statements(Text) | call(Text)
+
+fn Jam.key(self) -> Text {
+  match self {
+    :statements(account_id) => "statements/{account_id}"
+    :call(id) => "call/{id}"
+  }
+}
+
+// Has the database refuse to save these rows until `unjam`. A re-rating that would change them then
+// keeps failing, which is how a test holds one partway.
+pub fn jam(rows: Jam) {
+  set_up_jams()
+  execute("insert into jammed values ({rows.key()})")
+}
+
+pub fn unjam(rows: Jam) {
+  set_up_jams()
+  execute("delete from jammed where key = {rows.key()}")
+}
+
+fn set_up_jams() {
+  if test_db.rows("select 1 from pg_tables where tablename = 'jammed'").size == 1 { return }
+  execute("create table jammed (key text)")
+  execute("""
+    create function is_free(text) returns boolean language sql
+    as 'select $1 not in (select key from jammed)'
+    """)
+  execute("alter table statement add constraint jam check (is_free('statements/' || account_id))")
+  execute("alter table rated_call add constraint jam check (is_free('call/' || id))")
+}
