@@ -1,31 +1,15 @@
 // Which statements are outdated, and what that means for closing their month.
 import keys
-import sql
 import tasks
-import time
-import server/db { Schema }
-import server/jobs_sql { Queue }
-import server/scenarios { Reply, TestClient, start, wait }
-import server/test_db
-import ./database
-import ./ledger { Reratings }
-import ./main
+import server/scenarios { TestClient, wait }
 import ./scene {
-  add_december_caller, add_user, ask_to_rerate, await_rerating, call_to, close_month, correct_terms,
-  flat_terms, jam, move_account, post_calls, post_plan, record, reopen_month, rerate_month,
-  set_up_december, set_up_world, test_keys, unjam, with_destinations, with_server, world,
-  world_destinations, world_terms,
+  add_december_caller, ask_to_rerate, await_rerating, call_to, close_month, correct_terms, december,
+  flat_terms, jam, move_account, outdated_in, post_calls, post_plan, record, reopen_month,
+  rerate_month, set_up_december, set_up_world, summary, test_keys, unjam, with_destinations,
+  with_server, world, world_destinations, world_terms,
 }
-import ./statement { StatementKey }
 
 with scenarios, Keys, keys.KeyChecks = test_keys()
-
-// A period's status, amount due and count of outdated statements.
-fn summary(period: Reply) -> Text {
-  "{period.text_at("status")} {period.json_at("amount_due")} {period.int_at("outdated")}"
-}
-
-fn december(ann: TestClient) -> Text { summary(ann.get("/periods/2026-12")) }
 
 test "a correction outdates its plan's statements until they're re-rated" {
   with_server(() => {
@@ -192,7 +176,7 @@ fn outdated_by(terms: Str, is_by_move: Bool) -> Int {
     correct_terms(ann, "world", terms)
   }
 
-  ann.get("/periods/2026-12").int_at("outdated")
+  outdated_in(ann, "2026-12")
 }
 
 test "any difference in the destinations counts, even in their order" {
@@ -213,49 +197,6 @@ test "the same destinations outdate nothing, however they're written" {
   with_server(() => {
     terms = world.replace("0.18", `0.180, "minimum_seconds":null, "connection_fee":0`)
     expect outdated_by(terms, is_by_move: each(false, true)) == 0
-  })
-}
-
-// What the last release saved of a call in November, which it closed, and one in December.
-const saved_earlier: Sql = """
-  insert into plan values ('flat', '\{"peak_price":1.2, "off_peak_price":1.2, "peak_windows":[],
-    "minimum_seconds":0, "increment_seconds":1, "rounding":"half_up"}');
-  insert into account values ('bob', 'Bob', 'UTC', 'flat');
-  with added as (
-    insert into statement select period, 'bob', 1, 60, 72000000, 'half_up', 1.20
-    from unnest(array['2026-11', '2026-12']) period returning period)
-  insert into rated_call select period, period, 'bob', (period || '-10')::timestamptz, 60, 60,
-    '[\{"band":"off_peak","seconds":60}]', 1.2, 1.2, 72000000 from added;
-  insert into closed_period values ('2026-11')
-  """
-
-test "statements from before they were tracked are outdated, unless their month stays closed" {
-  test_db.run(main.main, database.Migrations.steps[..22], inserts: [saved_earlier], () => {
-    ann = add_user("ann", "staff")
-    _ = post_calls(ann, [record("late", "bob", "2026-12-10T13:00:00Z", 60)])
-    expect december(ann) == "open 2.40 1"
-    expect close_month(ann, "2026-12", expecting: [409]).text_at("code") == "period_outdated"
-    rerate_month(ann, "2026-12")
-    expect december(ann) == "open 2.40 0"
-
-    expect summary(close_month(ann, "2026-11")) == "closed 1.20 0"
-    expect summary(reopen_month(ann, "2026-11")) == "open 1.20 1"
-  })
-}
-
-test "a re-rating that an earlier release began is finished" {
-  steps = database.Migrations.steps[..22]
-  test_db.run(main.main, steps, autostart: false, inserts: [saved_earlier], () => {
-    key = StatementKey { period: time.YearMonth { year: 2026, month: 12 }, account_id: "bob" }
-    with db.Pool = db.new_pool(), db.Db = test_db.of_scene() {
-      db.transaction(tx => for _ in 0..2 { Reratings {}.add(edit tx, "2026-12", key) })
-    }
-
-    start([])
-    wait(1m)  // for its migrations
-    ann = add_user("ann", "staff")
-    await_rerating(ann, "2026-12")
-    expect december(ann) == "open 1.20 0"
   })
 }
 

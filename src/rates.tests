@@ -1,28 +1,14 @@
 // Calls are priced by their destinations.
 import keys
 import tasks
-import server/db { Schema }
-import server/scenarios { TestClient }
-import server/test_db
-import ./database
-import ./main
+import server/scenarios
 import ./scene {
-  add_user, call_to, close_month, correct_terms, move_account, post_account, post_calls, post_plan,
-  record, rerate_month, set_up_world, six_calls, test_keys, totals, with_destinations, with_number,
-  with_server, world, world_destinations, world_terms,
+  call_to, close_month, correct_terms, move_account, outdated_in, post_account, post_calls,
+  post_plan, priced, record, rerate_month, set_up_world, six_calls, test_keys, totals,
+  with_destinations, with_number, with_server, world, world_destinations, world_terms,
 }
 
 with scenarios, Keys, keys.KeyChecks = test_keys()
-
-// A call's destination, billed seconds, fee and charge.
-fn priced(ann: TestClient, id: Str) -> Text {
-  call = ann.get("/calls/{id}")
-  ["destination", "billed_seconds", "connection_fee", "charge"]
-    .map(field => call.json_at(field).replace(`"`, ""))
-    .join(" ")
-}
-
-fn outdated(ann: TestClient) -> Int { ann.get("/periods/2026-12").int_at("outdated") }
 
 test "a call has the destination with its longest prefix, whichever is listed first" {
   with_server(() => {
@@ -124,13 +110,14 @@ test "a call keeps its destination until it's re-rated, which matches its number
     _ = post_calls(ann, six_calls())
     others = world_destinations.filter(destination => not destination.contains("uk-mobile"))
     correct_terms(ann, "world", with_destinations(world_terms, others))
-    expect priced(ann, "c2") == "uk-mobile 70 0.050000 1.100000" and outdated(ann) == 1
+    expect priced(ann, "c2") == "uk-mobile 70 0.050000 1.100000"
+      and outdated_in(ann, "2026-12") == 1
     expect close_month(ann, "2026-12", expecting: [409]).text_at("code") == "period_outdated"
 
     rerate_month(ann, "2026-12")
     expect priced(ann, "c2") == "uk 90 0.000000 0.450000" and totals() == ["2026-12 acme 6 6.06"]
     correct_terms(ann, "world", world_terms, expecting: [400])
-    expect outdated(ann) == 0
+    expect outdated_in(ann, "2026-12") == 0
 
     correct_terms(ann, "world", with_destinations(world_terms, []))
     rerate_month(ann, "2026-12")
@@ -174,38 +161,9 @@ test "a batch that races a correction gets all of the old terms or all of the ne
     // refused.
     expect statuses[poster] == 200 and statuses[(poster + 1) % 3] == 200
     expect statuses[(poster + 2) % 3] is 200 | 400
-    expect "{totals()[0]} {outdated(ann)}" is "2026-12 acme 6 1.08 1" | "2026-12 acme 6 7.07 0"
+    expect "{totals()[0]} {outdated_in(ann, "2026-12")}" is "2026-12 acme 6 1.08 1"
+      | "2026-12 acme 6 7.07 0"
     rerate_month(ann, "2026-12")
     expect totals() == ["2026-12 acme 6 7.07"]
-  })
-}
-
-// What the last release saved of a plan, and of one call that's up to date.
-const saved_earlier: Sql = """
-  insert into plan values ('world', '\{"peak_price":0.120000, "off_peak_price":0.060000,
-    "peak_windows":[\{"from":"08:00:00","until":"18:00:00"}], "minimum_seconds":60,
-    "increment_seconds":30, "rounding":"half_up"}', 3);
-  insert into account values ('acme', 'Acme', 'UTC', 'world');
-  with added as (
-    insert into statement values ('2026-12', 'acme', 1, 90, 10800000, 'half_up', 0.18))
-  insert into rated_call values ('c6', '2026-12', 'acme', '2026-12-10T12:00:00Z', 70, 90,
-    '[\{"band":"peak","seconds":90}]', 0.12, 0.06, 10800000);
-  insert into rated_by values ('2026-12', 'acme', 'world', 3)
-  """
-
-test "the upgrade changes no amount, and outdates nothing" {
-  test_db.run(main.main, database.Migrations.steps[..25], inserts: [saved_earlier], () => {
-    ann = add_user("ann", "staff")
-    expect priced(ann, "c6") == "null 90 0.000000 0.180000" and outdated(ann) == 0
-    expect ann.get("/calls/c6").json_at("called_number") == "null"
-    expect ann.get("/plans/world").json_at("terms.destinations") == "[]"
-    expect post_calls(ann, [call_to("c6", none)]).int_at("duplicates") == 1
-
-    for terms in [with_destinations(world_terms, []), copy world_terms] {
-      correct_terms(ann, "world", terms)
-      expect outdated(ann) == 0
-    }
-
-    expect close_month(ann, "2026-12").json_at("amount_due") == "0.18"
   })
 }

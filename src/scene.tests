@@ -208,6 +208,26 @@ pub fn reopen_month(client: TestClient, period: Str, expecting: [Int] = [200]) -
   checked(client.post("/periods/{period}/reopen", ""), expecting)
 }
 
+// ## What staff see
+// A period's status, amount due and count of outdated statements.
+pub fn summary(period: Reply) -> Text {
+  "{period.text_at("status")} {period.json_at("amount_due")} {period.int_at("outdated")}"
+}
+
+pub fn december(client: TestClient) -> Text { summary(client.get("/periods/2026-12")) }
+
+pub fn outdated_in(client: TestClient, period: Str) -> Int {
+  client.get("/periods/{period}").int_at("outdated")
+}
+
+// A call's destination, billed seconds, fee and charge.
+pub fn priced(client: TestClient, id: Str) -> Text {
+  call = client.get("/calls/{id}")
+  ["destination", "billed_seconds", "connection_fee", "charge"]
+    .map(field => call.json_at(field).replace(`"`, ""))
+    .join(" ")
+}
+
 // ## Reaching into the database
 // Lists each stored statement's period, account, count of calls and amount due. It first has the
 // database check that every statement's totals are the sums over its calls.

@@ -6,7 +6,8 @@ import server/scenarios { TestClient, wait }
 import server/test_db
 import ./scene {
   add_user, admin, ask_to_rerate, await_rerating, close_month, correct_account, correct_terms,
-  execute, night_terms, noon, post_calls, record, set_up, test_keys, totals, with_server,
+  execute, night_terms, noon, outdated_in, post_calls, record, set_up, test_keys, totals,
+  with_server,
 }
 
 with scenarios, Keys, keys.KeyChecks = test_keys()
@@ -107,6 +108,6 @@ test "a new time zone reaches the statement in hand too" {
 
     await_rerating(ann, "2027-01")
     expect ann.get("/calls/{call_id}").json_at("charge") == "0.240000"
-    expect ann.get("/periods/2027-01").int_at("outdated") == 0
+    expect outdated_in(ann, "2027-01") == 0
   })
 }

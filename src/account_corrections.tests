@@ -4,8 +4,8 @@ import keys
 import tasks
 import server/scenarios { TestClient, anonymous }
 import ./scene {
-  add_user, admin, close_month, correct_account, post_account, post_calls, post_plan, record,
-  reopen_month, rerate_month, test_keys, totals, with_server, world_terms,
+  add_user, admin, close_month, correct_account, outdated_in, post_account, post_calls, post_plan,
+  record, reopen_month, rerate_month, test_keys, totals, with_server, world_terms,
 }
 
 with scenarios, Keys, keys.KeyChecks = test_keys()
@@ -152,12 +152,12 @@ test "a new zone outdates all of the account's months, and a closed one once it'
 
     correct_account(ann, "acme", "time_zone", new_york)
     if is_undone { correct_account(ann, "acme", "time_zone", "UTC") }
-    expect ann.get("/periods/2026-12").int_at("outdated") == 1
+    expect outdated_in(ann, "2026-12") == 1
     expect close_month(ann, "2026-12", expecting: [409]).text_at("code") == "period_outdated"
     rerate_month(ann, "2026-12")
     close_month(ann, "2026-12")
 
-    expect ann.get("/periods/2027-01").int_at("outdated") == 0
+    expect outdated_in(ann, "2027-01") == 0
     expect download(ann, "plain.csv", "2027-01") == "acme,Acem Inc,1,120,0.120000,half_up,0.12"
     expect reopen_month(ann, "2027-01").int_at("outdated") == 1
   })
@@ -235,7 +235,7 @@ test "a first call that races a new zone is outdated just if it got the old pric
       })
     })
 
-    outdated = ann.get("/periods/2026-12").int_at("outdated")
+    outdated = outdated_in(ann, "2026-12")
     expect "{charge(ann, "c1")} {outdated}" is "0.120000 1" | "0.240000 0"
   })
 }
@@ -273,7 +273,7 @@ test "a correction is saved whole or not at all, whatever fails" {
       ann.patch("/accounts/acme", `{"name":"Acme Inc","time_zone":"America/New_York"}`)
     })
 
-    found = (ann.get("/accounts/acme").body, ann.get("/periods/2026-12").int_at("outdated"))
+    found = (ann.get("/accounts/acme").body, outdated_in(ann, "2026-12"))
     expect found == (acme("Acme Inc", new_york), 1)
       or (found == (acme("Acem Inc", "UTC"), 0) and reply.end is not :status(200))
     expect totals() == ["2026-12 acme 1 0.12"]
