@@ -2,7 +2,7 @@ import keys
 import server/scenarios { Reply, TestClient, move_clock }
 import ./scene {
   add_user, flat_terms, move_account, night_terms, post_account, post_calls, post_plan, record,
-  rerate_month, set_up, test_keys, totals, with_server,
+  rerate_month, set_up, test_keys, totals, with_server, world_terms,
 }
 
 with scenarios, Keys, keys.KeyChecks = test_keys()
@@ -72,6 +72,22 @@ test "an account shows its first plan and its current one, which no request may 
       expect ann.post("/accounts", added).status() == 400
       expect ann.patch("/accounts/acme", "\{\"current_plan_id\":{value}}").status() == 400
     }
+  })
+}
+
+test "each page of accounts has their own current plans" {
+  with_server(() => {
+    ann = add_user("ann", "staff")
+    for id in ["p", "new"] { _ = post_plan(ann, id, world_terms) }
+    for id in ["acme", "bob", "cat"] { _ = post_account(ann, id, "p") }
+    move_account(ann, "cat", "2020-01", "new")
+
+    first = ann.get("/accounts?limit=2")
+    rest = ann.get("/accounts?limit=2&after={first.text_at("next")}")
+    expect first.int_at("items.size") == 2 and rest.int_at("items.size") == 1
+    expect first.text_at("items.0.id") == "acme" and plans_in(first, "items.0.") == "p p"
+    expect first.text_at("items.1.id") == "bob" and plans_in(first, "items.1.") == "p p"
+    expect rest.text_at("items.0.id") == "cat" and plans_in(rest, "items.0.") == "p new"
   })
 }
 

@@ -2,7 +2,8 @@ import keys
 import tasks
 import server/scenarios
 import ./scene {
-  call_to, noon, post_calls, record, set_up, test_keys, totals, with_number, with_server,
+  call_to, noon, post_calls, record, set_up, set_up_world, test_keys, totals, with_number,
+  with_server, world_terms,
 }
 
 with scenarios, Keys, keys.KeyChecks = test_keys()
@@ -41,6 +42,17 @@ test "an id that's already rated changes nothing, whatever else its record says"
   })
 }
 
+test "a start is compared as a moment, whichever offset it's written with" {
+  with_server(() => {
+    ann = set_up_world(world_terms)
+    _ = post_calls(ann, [record("c1", "acme", "2026-11-10T12:00:00Z", 120)])
+    same = post_calls(ann, [record("c1", "acme", "2026-11-10T13:00:00+01:00", 120)])
+    other = post_calls(ann, [record("c1", "acme", "2026-11-10T12:00:00+01:00", 120)])
+    expect same.int_at("duplicates") == 1 and other.text_at("refused.0.reason") == "conflict"
+    expect ann.get("/periods/2026-11").json_at("amount_due") == "0.24"
+  })
+}
+
 test "of the records that share an id in a batch, the first good one is rated" {
   with_server(() => {
     (ann, good) = (set_up(), record("a", "acme", noon, 60))
@@ -71,6 +83,18 @@ test "a malformed record refuses its whole batch" {
     }
 
     expect post_calls(ann, []).int_at("rated") == 0 and totals().is_empty()
+  })
+}
+
+test "a batch has at most 1,000 records" {
+  set_time_limit(5m)
+  with_server(() => {
+    ann = set_up_world(world_terms)
+    records = List.filled_by(1001, n => record("{n}", "acme", "2026-10-10T12:00:00Z", 120))
+    expect post_calls(ann, records).status() == 400
+    expect ann.get("/periods/2026-10").int_at("calls") == 0
+    expect post_calls(ann, records[..1000]).int_at("rated") == 1000
+    expect ann.get("/periods/2026-10").json_at("amount_due") == "240.00"
   })
 }
 

@@ -44,6 +44,16 @@ test "any difference in the terms counts, even if it changes no charge" {
   })
 }
 
+test "the same windows in another order are different terms" {
+  with_server(() => {
+    (early, late) = (`{"from":"01:00","until":"02:00"}`, `{"from":"22:00","until":"23:00"}`)
+    ann = set_up_world(flat_terms("1.20").replace("[]", "[{early},{late}]"))
+    _ = post_calls(ann, [call_to("c6", none)])
+    correct_terms(ann, "world", flat_terms("1.20").replace("[]", "[{late},{early}]"))
+    expect outdated_in(ann, "2026-12") == 1
+  })
+}
+
 test "only a change to an account's terms for the month outdates its statement" {
   with_server(() => {
     ann = set_up_december()

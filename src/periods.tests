@@ -2,7 +2,8 @@ import keys
 import tasks
 import server/scenarios
 import ./scene {
-  close_month, noon, post_calls, record, reopen_month, set_up, test_keys, totals, with_server,
+  ask_to_rerate, close_month, noon, post_calls, record, reopen_month, set_up, set_up_world,
+  test_keys, totals, with_server, world_terms,
 }
 
 with scenarios, Keys, keys.KeyChecks = test_keys()
@@ -24,6 +25,26 @@ test "a closed period refuses late calls until it's reopened" {
     expect reopen_month(ann, "2027-01").text_at("status") == "open"
     expect post_calls(ann, [late]).int_at("rated") == 1
     expect ann.get("/periods/2027-01").json_at("amount_due") == "0.12"
+  })
+}
+
+test "a call that only ends in a closed period is still rated" {
+  with_server(() => {
+    ann = set_up_world(world_terms)
+    close_month(ann, "2027-01")
+    expect post_calls(ann, [record("a", "acme", "2026-12-31T23:59:00Z", 120)]).int_at("rated") == 1
+    expect ann.get("/periods/2026-12").json_at("amount_due") == "0.12"
+    expect ann.get("/periods/2027-01").int_at("calls") == 0
+  })
+}
+
+test "re-rating a period with no calls is done at once" {
+  with_server(() => {
+    ann = set_up_world(world_terms)
+    period = ask_to_rerate(ann, "2026-01")
+    expect period.text_at("status") == "open" and period.int_at("statements") == 0
+    expect period.int_at("awaiting_rerating") == 0 and period.json_at("failing") == "[]"
+    close_month(ann, "2026-01")
   })
 }
 

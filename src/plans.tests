@@ -47,6 +47,25 @@ test "terms that make no sense are refused" {
   })
 }
 
+// Terms whose peak time is the first half of each of this many hours.
+fn half_hour_terms(count: Size) -> Text {
+  listed = List.filled_by(count, hour => {
+    "\{\"from\":\"{hour.zero_pad(2)}:00\",\"until\":\"{hour.zero_pad(2)}:30\"}"
+  })
+
+  world_terms.replace(`{"from":"08:00","until":"18:00"}`, listed.join(","))
+}
+
+test "a plan has at most 12 windows" {
+  with_server(() => {
+    ann = set_up_world(world_terms)
+    expect post_plan(ann, "other", half_hour_terms(13)).status() == 400
+    correct_terms(ann, "world", half_hour_terms(13), expecting: [400])
+    expect ann.get("/plans/world").int_at("terms.peak_windows.size") == 1
+    expect post_plan(ann, "other", half_hour_terms(12)).status() == 201
+  })
+}
+
 // ## Destinations
 test "a plan shows its destinations, and what it shows can be sent back" {
   with_server(() => {

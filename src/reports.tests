@@ -1,6 +1,8 @@
 import keys
 import server/scenarios
-import ./scene { noon, post_calls, record, set_up, test_keys, with_server }
+import ./scene {
+  noon, post_calls, record, set_up, set_up_world, test_keys, with_server, world_terms,
+}
 
 with scenarios, Keys, keys.KeyChecks = test_keys()
 
@@ -15,6 +17,17 @@ test "a call shows its pieces on the account's clock" {
     expect call.json_at("peak_price") == "0.120000" and call.json_at("off_peak_price") == "0.060000"
     expect call.json_at("charge") == "0.140000" and call.text_at("charge_ticks") == "8400000"
     expect ann.get("/calls/b").status() == 404
+  })
+}
+
+test "a start's fraction of a second is ignored in rating" {
+  with_server(() => {
+    ann = set_up_world(world_terms)
+    _ = post_calls(ann, [record("a", "acme", "2026-09-10T17:59:59.900Z", 2)])
+    call = ann.get("/calls/a")
+    expect call.json_at("pieces")
+      == `[{"band":"peak","seconds":1},{"band":"off_peak","seconds":59}]`
+    expect call.json_at("charge") == "0.061000"
   })
 }
 
