@@ -32,17 +32,20 @@ ClosedPeriods is tables.Shared { name = "closed_period" }
 pub fn statements() -> sql.Rows<Statements> { Statements.rows().read_only() }
 pub fn calls() -> sql.Rows<Calls> { Calls.rows().read_only() }
 
-// One statement's calls, by way of the index that has them in order of `started_at, id`.
-pub fn calls_of(key: StatementKey) -> sql.Rows<Calls> {
+// Reads a page of one statement's calls, in order of their starts, and no others. The condition and
+// the order are those of the index `rated_call_in_order`.
+pub fn page_of_calls<R: Row + Owned>(
+  edit tx: Tx,
+  key: StatementKey,
+  wanted: db.PageRequest,
+) -> db.Page<R> {
   name = "{key.period}/{key.account_id}"
-  calls().where("period || '/' || account_id = {name}")
-}
+  rows = calls().where("period || '/' || account_id = {name}")
 
-// For reading a page of `calls_of`. If Postgres took the statement for a small one, as it does any
-// that it hasn't analyzed, it would read and sort all of its calls for each page.
-pub fn without_sorting<R>(edit tx: Tx, read_page: fn(edit Tx) -> R fails error.Error) -> R {
+  // If Postgres took the statement for a small one, as it does any that it hasn't analyzed, it
+  // would read and sort all of its calls for each page.
   _ = tx.one<Text>("select set_config('enable_sort', 'off', true)")
-  page = read_page(edit tx)
+  page = tx.page<R>(rows, "started_at, id", wanted)
   _ = tx.one<Text>("select set_config('enable_sort', 'on', true)")
   page
 }
@@ -258,10 +261,7 @@ pub fn rerate_page(edit tx: Tx, key: StatementKey, limit: Int = 1000) -> Bool {
   // have closed since, or its plan changed, and then this statement alone would get the new terms.
   progress = tx.one<Progress>("select next_page from {awaiting(key)}") else return true
   wanted = db.PageRequest { after: progress.next_page, limit }
-  page = without_sorting(
-    edit tx,
-    same => same.page<CallToRerate>(calls_of(key), "started_at, id", wanted),
-  )
+  page = page_of_calls<CallToRerate>(edit tx, key, wanted)
 
   known = tariffs.load(edit tx, [key.account_id])
   rerate_calls(edit tx, key, page.items, known.tariff(key.account_id, key.period))

@@ -138,11 +138,8 @@ fn list_calls(
   account_id: Id,
   paging: Paging,
 ) -> Page<CallView> {
-  rows = ledger.calls_of(StatementKey { period, account_id })
-  page = ledger.without_sorting(
-    edit tx,
-    same => same.page<CallRow>(rows, "started_at, id", paging.page()),
-  )
+  key = StatementKey { period, account_id }
+  page = ledger.page_of_calls<CallRow>(edit tx, key, paging.page())
   Page { items: page.items.map(row => row.view()), next: page.next }
 }
 
