@@ -1,0 +1,92 @@
+// Changing what calls are rated by: a plan's terms, an account's plan or its time zone.
+part of ledger
+
+data SavedTerms is Row { terms: json.AsText<Terms>, destinations: json.AsText<Destinations> }
+
+fn saved_terms(edit tx: Tx, plan_id: Str) -> SavedTerms {
+  error.found(tx.one<SavedTerms>("select terms, destinations from plan where id = {plan_id}"))
+}
+
+// Calls that are already rated keep their charges until their period is re-rated. `given` is none
+// if the request left the destinations out.
+pub fn correct_plan(edit tx: Tx, plan_id: Id, terms: Terms, given: Destinations?) {
+  claim before Db.tx_read { take_turn returned _ }
+
+  take_turn(edit tx)
+  earlier = saved_terms(edit tx, plan_id)
+
+  // A script that doesn't know about destinations mustn't wipe them.
+  if not earlier.destinations.value.is_empty() {
+    _ = error.check_field("destinations", given, "is needed, since the plan has some")
+  }
+
+  listed: Destinations = given else []
+  if terms != earlier.terms.value or listed != earlier.destinations.value {
+    tx.must_change("""
+      update plan
+      set terms = {json.AsText(terms)}, destinations = {json.AsText(listed)}, revision = revision + 1
+      where id = {plan_id}
+      """)
+  }
+
+  if listed != earlier.destinations.value { rates.save(edit tx, plan_id, listed) }
+
+  account_ids = tx.all<Id>("""
+    select id from account where plan_id = {plan_id}
+    union select account_id from plan_change where plan_id = {plan_id}
+    """)
+  restart_reratings(edit tx, account_ids)
+}
+
+pub fn change_plan(edit tx: Tx, account_id: Id, first_period: YearMonth, plan_id: Id) {
+  claim before Db.tx_read { take_turn returned _ }
+
+  take_turn(edit tx)
+  earlier = tariffs.load(edit tx, [account_id])
+  tx.execute("""
+    insert into plan_change (account_id, first_period, plan_id)
+    values ({account_id}, {first_period}, {plan_id})
+    on conflict (account_id, first_period) do update set plan_id = excluded.plan_id
+    """)
+  later = tariffs.load(edit tx, [account_id])
+
+  // Every month that the move affects had the same plan as its first, so one comparison does.
+  replaced = earlier.tariff(account_id, first_period).plan_id
+  has_same_terms = saved_terms(edit tx, replaced) == saved_terms(edit tx, plan_id)
+
+  // A statement whose terms are the same stays up to date, under the plan that it now has.
+  unchanged = tx.all<StatementKey>("""
+    select period, account_id from {up_to_date()} where account_id = {account_id}
+    """)
+    .filter(
+      key => has_same_terms
+        or earlier.tariff(account_id, key.period).plan_id
+          == later.tariff(account_id, key.period).plan_id
+    )
+  tx.execute("delete from {RatedBy.rows()} where account_id = {account_id}")
+  mark_up_to_date(edit tx, unchanged, later)
+  restart_reratings(edit tx, [account_id])
+}
+
+// Calls that are already rated stay in their periods, and keep their charges until those are
+// re-rated. The zone applies to every period, so all of the account's statements are outdated.
+pub fn correct_zone(edit tx: Tx, account_id: Id, time_zone: Str) {
+  claim before Db.tx_read { take_turn returned _ }
+
+  take_turn(edit tx)
+  earlier = error.found(tx.one<Text>("select time_zone from account where id = {account_id}"))
+  if time_zone == earlier { return }
+
+  tx.execute("update account set time_zone = {time_zone} where id = {account_id}")
+  tx.execute("delete from {RatedBy.rows()} where account_id = {account_id}")
+  restart_reratings(edit tx, [account_id])
+}
+
+// A re-rating that's under way may have done these accounts by the terms that have just changed. It
+// has to do them again, or it would end with some at the old prices and some at the new.
+fn restart_reratings(edit tx: Tx, account_ids: [Id]) {
+  queue_for_rerating(edit tx, statements().where("""
+    account_id = any({account_ids})
+      and period = any(array(select distinct period from {Awaiting.rows()}))
+    """))
+}
