@@ -1,5 +1,5 @@
-// Decides what becomes of each record in a batch. ledger.stet looks up the facts, and saves the
-// result.
+// Decides what becomes of each record in a batch. ledger/posting.stet looks up the facts, and saves
+// the result.
 import json { Json }
 import time { YearMonth }
 import ./statement { Record, StatementKey }

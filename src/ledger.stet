@@ -6,9 +6,11 @@
 import error
 import json { Json }
 import sql { Row }
+import tasks
 import time { YearMonth }
 import server/db { Db, Tx }
 import server/db_group
+import server/jobs
 import server/jobs_sql
 import server/marks
 import server/row

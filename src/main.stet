@@ -17,12 +17,11 @@ import ./accounts
 import ./calls
 import ./reports
 import ./periods
-import ./rerating
 import ./sheet
 import ./users
 
 // Only these functions write to the database. A new one that changes a statement, a period or what
-// calls are rated by belongs in ledger.stet, and needs the claim that it takes its turn.
+// calls are rated by belongs in ledger/, and needs the claim that it takes its turn.
 claim never uses Db.write except [
   ledger.post,
   ledger.close,
@@ -65,7 +64,7 @@ fn add_routes(edit router: http.Router<Text>) {
   calls.add_routes(edit router)
   reports.add_routes(edit router)
   periods.add_routes(edit router)
-  router.background(rerating.run)
+  router.background(ledger.run_reratings)
   sheet.add_routes(edit router)
   router.health("/healthz", () => true)
 }

@@ -1,5 +1,5 @@
 // Adding, showing and correcting plans. What a correction does to calls that are already rated is
-// in the tests of outdated statements and of re-rating.
+// in ledger/outdated.tests and ledger/rerating.tests.
 import keys
 import server/scenarios
 import ./scene {

@@ -1,5 +1,5 @@
 // A statement is one account's rated calls in one billing period, and their total. These are plain
-// functions on plain values. ledger.stet loads and saves them.
+// functions on plain values. The ledger loads and saves them.
 import error
 import json { Json }
 import maps

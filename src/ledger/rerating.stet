@@ -1,4 +1,6 @@
-// Re-rating a period.
+// Re-rating a period. That's done in the background, since it may have millions of calls. There's a
+// job for each statement, which does a page of calls at each try, so other writes and jobs get
+// turns in between.
 part of ledger
 
 // The statements that await re-rating. Each one's calls before `next_page` are at the newest terms.
@@ -20,6 +22,7 @@ pub Reratings is jobs_sql.Queue<Text> {
   Value = StatementKey
 }
 
+// ## How far it has got
 pub fn awaiting_rerating(edit tx: Tx, period: YearMonth) -> Int {
   row.required(tx.one<Int>("select count(*) from {Awaiting.rows()} where period = {period}"))
 }
@@ -30,7 +33,7 @@ pub fn failing(edit tx: Tx, period: YearMonth) -> List<Id> {
     select account_id from {Awaiting.rows()}
     where period = {period} and account_id = any(array(
       select value::jsonb ->> 'account_id' from st_jobs
-      where queue = 'reratings' and owner = {period} and last_error is not null))
+      where queue = {Reratings.name} and owner = {period} and last_error is not null))
     order by account_id limit 100
     """)
 }
@@ -39,6 +42,7 @@ fn is_being_rerated(edit tx: Tx, period: YearMonth) -> Bool {
   awaiting_rerating(edit tx, period) > 0
 }
 
+// ## Starting it
 pub fn start_rerating(edit tx: Tx, period: YearMonth) {
   claim before Db.tx_read { take_turn returned _ }
 
@@ -48,6 +52,15 @@ pub fn start_rerating(edit tx: Tx, period: YearMonth) {
   }
 
   queue_for_rerating(edit tx, statements().where("period = {period}"))
+}
+
+// A re-rating that's under way may have done these accounts by the terms that have just changed. It
+// has to do them again, or it would end with some at the old prices and some at the new.
+fn restart_reratings(edit tx: Tx, account_ids: [Id]) {
+  queue_for_rerating(edit tx, statements().where("""
+    account_id = any({account_ids})
+      and period = any(array(select distinct period from {Awaiting.rows()}))
+    """))
 }
 
 fn queue_for_rerating(edit tx: Tx, rows: sql.Rows<Statements>) {
@@ -64,6 +77,30 @@ fn queue_for_rerating(edit tx: Tx, rows: sql.Rows<Statements>) {
     on conflict (period, account_id) do update set next_page = null
       where awaiting.next_page is not null
     """)
+}
+
+// ## Doing it
+// This only ends a try that has hung, so it's far more than the seconds that a page takes. The
+// library's own limits are too tight: a try may wait two minutes for its turn here, and longer for
+// another copy of the server, and one that's stopped puts its account in `failing`.
+const hung_try_limit = 30m
+
+// A job that keeps failing isn't given up, so its period can't be closed with the old charges.
+pub fn run_reratings() {
+  options = jobs.Options {
+    waits: [1s, 10s, 1m],
+    give_up: :not_ever,
+    max_concurrent: 1,
+    try_timeout: hung_try_limit,
+    limits: tasks.Limits { cpu: :total(hung_try_limit) },
+  }
+
+  Reratings {}.run_calls(:exact, try_next_page, options)
+}
+
+fn try_next_page(_period: Text, job: jobs.Job<StatementKey>) {
+  is_done = transaction(tx => rerate_page(edit tx, job.value))
+  if not is_done { fail jobs.again_in(0s) }
 }
 
 // Re-rates a statement's next page of calls, and returns whether it's done. A page is no larger

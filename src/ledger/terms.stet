@@ -81,12 +81,3 @@ pub fn correct_zone(edit tx: Tx, account_id: Id, time_zone: Str) {
   tx.execute("delete from {RatedBy.rows()} where account_id = {account_id}")
   restart_reratings(edit tx, [account_id])
 }
-
-// A re-rating that's under way may have done these accounts by the terms that have just changed. It
-// has to do them again, or it would end with some at the old prices and some at the new.
-fn restart_reratings(edit tx: Tx, account_ids: [Id]) {
-  queue_for_rerating(edit tx, statements().where("""
-    account_id = any({account_ids})
-      and period = any(array(select distinct period from {Awaiting.rows()}))
-    """))
-}

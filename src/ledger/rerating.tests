@@ -4,12 +4,12 @@ import time
 import server/db
 import server/scenarios { TestClient, kill, move_clock, start, wait }
 import server/test_db
-import ./scene {
+import ../scene {
   admin, ask_to_rerate, await_rerating, close_month, correct_account, correct_terms, jam,
   move_account, night_terms, noon, post_account, post_calls, post_plan, record, reopen_month,
   rerate_month, set_up, test_keys, totals, unjam, with_server,
 }
-import ./statement { StatementKey }
+import ../statement { StatementKey }
 
 with scenarios, Keys, keys.KeyChecks = test_keys()
 
@@ -308,7 +308,7 @@ const acme_january = StatementKey {
 // Does a job's next page, and returns whether that was its last.
 fn rerate_one_call() -> Bool {
   with db.Pool = db.new_pool(), db.Db = test_db.of_scene() {
-    db.transaction(tx => ledger.rerate_page(edit tx, acme_january, limit: 1))
+    db.transaction(tx => rerate_page(edit tx, acme_january, limit: 1))
   }
 }
 

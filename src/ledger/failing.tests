@@ -3,7 +3,7 @@ import json
 import keys
 import server/scenarios { TestClient, becomes_true, kill, move_clock, start, wait }
 import server/test_db
-import ./scene {
+import ../scene {
   ask_to_rerate, close_month, correct_terms, execute, flat_terms, jam, post_calls, record,
   reopen_month, set_up_december, test_keys, unjam, with_server,
 }

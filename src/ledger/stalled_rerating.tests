@@ -4,7 +4,7 @@ import tasks
 import server/db
 import server/scenarios { TestClient, wait }
 import server/test_db
-import ./scene {
+import ../scene {
   add_user, admin, ask_to_rerate, await_rerating, close_month, correct_account, correct_terms,
   execute, night_terms, noon, outdated_in, post_calls, record, set_up, test_keys, totals,
   with_server,

@@ -2,7 +2,7 @@
 import keys
 import tasks
 import server/scenarios { TestClient, wait }
-import ./scene {
+import ../scene {
   add_december_caller, ask_to_rerate, await_rerating, call_to, close_month, correct_terms, december,
   flat_terms, jam, move_account, outdated_in, post_calls, post_plan, record, reopen_month,
   rerate_month, set_up_december, set_up_world, summary, test_keys, unjam, with_destinations,
