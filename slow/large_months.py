@@ -3,14 +3,12 @@
 
     stet build && DATA=$(mktemp -d) kit/bin/with-database slow/large_months.py tmp/main CASE
 """
-import json
 import os
 import sys
 import time
-import urllib.error
 
 sys.path.append(os.path.join(os.path.dirname(__file__), "..", "test"))
-from served import TERMS, Server, add_accounts, pages, post, seed, send, sql, wait_until
+from served import TERMS, Server, add_accounts, pages, post, refusal, seed, send, sql, wait_until
 
 
 def timed(job, most_seconds, action):
@@ -22,7 +20,7 @@ def timed(job, most_seconds, action):
     return result
 
 
-def new_month():
+def new_month(_server):
     """50,000 accounts have a year of history, and Postgres hasn't analyzed the month after it."""
     add_accounts("select 'y-' || n from generate_series(0, 49999) n")
     for month in range(1, 13):
@@ -46,7 +44,7 @@ def seed_big(calls):
     seed("2026-12", "select 'big'", calls)
 
 
-def listing():
+def listing(_server):
     seed_big(700_000)
     calls, slowest, start = [], 0, time.monotonic()
     for page, seconds in pages("/periods/2026-12/statements/big/calls"):
@@ -82,16 +80,16 @@ def rerate_beside_batches(calls):
     assert month["failing"] == []
 
 
-def large_account():
+def large_account(_server):
     rerate_beside_batches(700_000)
 
 
-def largest_account():
+def largest_account(_server):
     """This one takes most of an hour."""
     rerate_beside_batches(8_000_001)
 
 
-def interrupted():
+def interrupted(server):
     """A correction, a new call and a crash all come partway through one statement."""
     def read_statement():
         shown = send("GET", "/periods/2026-12/statements/big")
@@ -103,15 +101,12 @@ def interrupted():
     correct_peak_price(0.20)
     send("POST", "/periods/2026-12/rerate")
     wait_until(lambda: read_statement()["amount_due"] > 180_000)
-    try:
-        send("POST", "/periods/2026-12/close?as_rated=true")
-        assert False, "it closed"
-    except urllib.error.HTTPError as refusal:
-        assert (refusal.code, json.load(refusal)["code"]) == (409, "period_rerating")
+    assert refusal("POST", "/periods/2026-12/close?as_rated=true") == (409, "period_rerating")
 
     correct_peak_price(0.30)
     post("2026-12", [("late", "big")])
-    server.restart()
+    server.crash()
+    server.start()
     assert december()["status"] == "rerating"
     wait_until(lambda: read_statement() and december()["status"] == "open", 900)
     assert (december()["amount_due"], december()["outdated"]) == (420_000.60, 0)
@@ -121,6 +116,11 @@ def interrupted():
 CASES = {case.__name__: case
          for case in [new_month, listing, large_account, largest_account, interrupted]}
 
-with Server(sys.argv[1]) as server:
-    send("POST", "/plans", {"id": "p", "terms": TERMS})
-    CASES[sys.argv[2]]()
+
+def main(program, case):
+    with Server(program) as server:
+        send("POST", "/plans", {"id": "p", "terms": TERMS})
+        CASES[case](server)
+
+
+main(*sys.argv[1:])

@@ -4,16 +4,13 @@ destinations, and that a whole page of such plans can be listed. It takes a few 
 
     stet build && DATA=$(mktemp -d) kit/bin/with-database slow/largest_plans.py tmp/main
 """
-import json
 import os
-import subprocess
 import sys
 import time
-import urllib.error
-import urllib.request
 
-TOKEN = "the-admin-token-for-this-script"
-PORT = os.environ.get("PORT", "8080")
+sys.path.append(os.path.join(os.path.dirname(__file__), "..", "test"))
+from served import Server, rerate, send
+
 ACCOUNTS = 3000
 PLAIN = {
     "peak_price": 1, "off_peak_price": 1, "peak_windows": [{"from": "08:00", "until": "18:00"}],
@@ -24,29 +21,6 @@ LARGEST = {**PLAIN, "destinations": [
     {"id": f"{n:0128}", "prefixes": PREFIXES[n::500], "peak_price": 1000, "off_peak_price": 1000,
      "minimum_seconds": 86_400, "increment_seconds": 86_400, "connection_fee": 1000}
     for n in range(500)]}
-
-
-def send(method, path, body=None):
-    request = urllib.request.Request(
-        f"http://127.0.0.1:{PORT}{path}", method=method,
-        data=None if body is None else json.dumps(body).encode(),
-        headers={"authorization": f"Bearer {TOKEN}", "content-type": "application/json"})
-    with urllib.request.urlopen(request, timeout=120) as reply:
-        return json.load(reply)
-
-
-def wait_until(is_done):
-    deadline = time.monotonic() + 600
-    while not is_done():
-        assert time.monotonic() < deadline, "gave up waiting"
-        time.sleep(0.2)
-
-
-def is_up():
-    try:
-        return send("GET", "/plans") is not None
-    except urllib.error.URLError:
-        return False
 
 
 def time_a_month(period, terms, has_numbers):
@@ -68,14 +42,11 @@ def time_a_month(period, terms, has_numbers):
     # The new window changes every call's pieces.
     send("PUT", f"/plans/{period}/terms", {**terms, "peak_windows": []})
     start = time.monotonic()
-    send("POST", f"/periods/{period}/rerate")
-    wait_until(lambda: send("GET", f"/periods/{period}")["status"] == "open")
+    rerate(period, seconds=600)
     return posting, time.monotonic() - start
 
 
-server = subprocess.Popen([sys.argv[1]], env={**os.environ, "PORT": PORT, "ADMIN_TOKEN": TOKEN})
-try:
-    wait_until(is_up)
+with Server(sys.argv[1]):
     plain = time_a_month("2027-01", PLAIN, has_numbers=False)
     largest = time_a_month("2027-02", LARGEST, has_numbers=True)
     for job, before, after in zip(["posting", "re-rating"], plain, largest):
@@ -88,6 +59,3 @@ try:
     assert [plan["terms"]["destinations"] for plan in send("GET", "/plans")["items"]] \
         == [LARGEST["destinations"]] * 500
     print(f"listing 500 of the largest plans: {time.monotonic() - start:.1f} s")
-finally:
-    server.terminate()
-    server.wait()

@@ -4,7 +4,7 @@ there are, and whenever Postgres last analyzed them. Postgres does the counting,
 makes no difference."""
 import os
 
-from served import TERMS, Server, add_accounts, pages, post, seed, send, sql, wait_until
+from served import TERMS, Server, add_accounts, pages, post, rerate, seed, send, sql, wait_until
 
 PROGRAM = os.environ["PROGRAM"]
 SMALL, EACH, BIG = 1000, 3, 20_000
@@ -38,16 +38,6 @@ def check(job, calls, action):
 def check_gets(path, calls):
     """Postgres may change its plan once it has been asked five times."""
     check(path, 8 * calls, lambda: [send("GET", path) for _ in range(8)])
-
-
-def rerate(period):
-    def is_done():
-        month = send("GET", f"/periods/{period}")
-        assert month["failing"] == [], "having more pages to do isn't a failure"
-        return month["status"] == "open"
-
-    send("POST", f"/periods/{period}/rerate")
-    wait_until(is_done)
 
 
 def check_writes(period):

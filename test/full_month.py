@@ -3,51 +3,24 @@
 finance's sheet with amounts that are worked out here in fractions."""
 import csv
 import io
-import json
 import math
 import os
 import random
-import subprocess
 import time
-import urllib.error
-import urllib.request
 from collections import defaultdict
 from concurrent.futures import ThreadPoolExecutor
 from datetime import datetime, timedelta, timezone
 from fractions import Fraction
 
-TOKEN = "the-admin-token-for-this-script"
-PORTS = [int(os.environ["PORT"]) + n for n in range(2)]
+from served import PORT, Server, await_rerating, refusal, rerate, send, wait_until
+
+PORTS = [PORT, PORT + 1]
 ACCOUNTS = [f"account-{n}" for n in range(50)]
 TERMS = {
     "peak_price": 0.031, "off_peak_price": 0.007,
     "peak_windows": [{"from": "22:00", "until": "06:00"}],
     "minimum_seconds": 45, "increment_seconds": 10, "rounding": "up",
 }
-
-
-def send(method, path, body=None, port=PORTS[0]):
-    request = urllib.request.Request(
-        f"http://127.0.0.1:{port}{path}", method=method,
-        data=None if body is None else json.dumps(body).encode(),
-        headers={"authorization": f"Bearer {TOKEN}", "content-type": "application/json"})
-    with urllib.request.urlopen(request, timeout=120) as reply:
-        text = reply.read().decode("utf-8-sig" if path.endswith("sheet.csv") else "utf-8")
-    return text if path.endswith(".csv") else json.loads(text)
-
-
-def wait_until(is_done):
-    deadline = time.monotonic() + 120
-    while not is_done():
-        assert time.monotonic() < deadline, "gave up waiting"
-        time.sleep(0.1)
-
-
-def is_up(port):
-    try:
-        return send("GET", "/plans", port=port) is not None
-    except urllib.error.URLError:
-        return False
 
 
 def name_of(account):
@@ -85,17 +58,9 @@ def check_sheet(records, terms):
 
 
 def is_refused_as_outdated(period):
-    try:
-        send("POST", f"/periods/{period}/close")
-    except urllib.error.HTTPError as refusal:
-        assert (refusal.code, json.load(refusal)["code"]) == (409, "period_outdated")
-        return True
-    return False
-
-
-def rerate(period):
-    send("POST", f"/periods/{period}/rerate")
-    wait_until(lambda: send("GET", f"/periods/{period}")["status"] == "open")
+    refused = refusal("POST", f"/periods/{period}/close")
+    assert refused in [None, (409, "period_outdated")]
+    return refused is not None
 
 
 def bill_a_month():
@@ -137,7 +102,7 @@ def correct_a_plan_during_a_rerating():
     wait_until(lambda: send("GET", "/periods/2027-03")["awaiting_rerating"] < len(accounts))
     send("PUT", "/plans/flat/terms", {**TERMS, "off_peak_price": 72}, PORTS[1])
     was_in_time = send("GET", "/periods/2027-03")["status"] == "rerating"
-    wait_until(lambda: send("GET", "/periods/2027-03")["status"] == "open")
+    await_rerating("2027-03")
 
     # On a busy machine the re-rating can end first, and then the month needs another.
     if is_refused_as_outdated("2027-03"):
@@ -277,19 +242,10 @@ def bill_by_the_largest_plan():
     check_destinations(corrected)
 
 
-servers = [
-    subprocess.Popen([os.environ["PROGRAM"]],
-                     env={**os.environ, "PORT": str(port), "ADMIN_TOKEN": TOKEN})
-    for port in PORTS]
-try:
-    wait_until(lambda: all(is_up(port) for port in PORTS))
+with Server(os.environ["PROGRAM"], PORTS):
     bill_a_month()
     correct_a_plan_during_a_rerating()
     correct_a_plan_during_a_batch()
     correct_an_account_during_a_batch()
     bill_the_largest_calls()
     bill_by_the_largest_plan()
-finally:
-    for server in servers:
-        server.terminate()
-        server.wait()

@@ -1,4 +1,5 @@
-"""Helpers for the scripts that run the built server on more calls than they have time to post."""
+"""What the scripts in test/ and slow/ share: running the built server, sending it requests, and
+giving its database more calls than there's time to post."""
 import json
 import os
 import subprocess
@@ -7,20 +8,32 @@ import urllib.error
 import urllib.request
 
 TOKEN = "the-admin-token-for-this-script"
-PORT = os.environ.get("PORT", "8080")
+PORT = int(os.environ.get("PORT", "8080"))
 TERMS = {
     "peak_price": 0.12, "off_peak_price": 0.06, "peak_windows": [{"from": "08:00", "until": "18:00"}],
     "minimum_seconds": 60, "increment_seconds": 30, "rounding": "half_up",
 }
 
 
-def send(method, path, body=None):
+def send(method, path, body=None, port=PORT):
+    """Returns the reply's JSON, or a download's text. It raises an error if the request fails."""
     request = urllib.request.Request(
-        f"http://127.0.0.1:{PORT}{path}", method=method,
+        f"http://127.0.0.1:{port}{path}", method=method,
         data=None if body is None else json.dumps(body).encode(),
         headers={"authorization": f"Bearer {TOKEN}", "content-type": "application/json"})
-    with urllib.request.urlopen(request, timeout=150) as reply:
-        return reply.read().decode() if path.endswith(".csv") else json.load(reply)
+    with urllib.request.urlopen(request, timeout=120) as reply:
+        # Only the sheet may have a byte order mark.
+        text = reply.read().decode("utf-8-sig" if path.endswith("sheet.csv") else "utf-8")
+    return text if path.endswith(".csv") else json.loads(text)
+
+
+def refusal(method, path):
+    """Sends a request, and returns its error's status and code, or None if it succeeded."""
+    try:
+        send(method, path)
+    except urllib.error.HTTPError as error:
+        return error.code, json.load(error)["code"]
+    return None
 
 
 def pages(path):
@@ -48,32 +61,60 @@ def wait_until(is_done, seconds=120):
         time.sleep(0.05)
 
 
-def is_up():
+def await_rerating(period, seconds=120):
+    def is_done():
+        month = send("GET", f"/periods/{period}")
+        assert month["failing"] == [], "having more pages to do isn't a failure"
+        return month["status"] == "open"
+
+    wait_until(is_done, seconds)
+
+
+def rerate(period, seconds=120):
+    send("POST", f"/periods/{period}/rerate")
+    await_rerating(period, seconds)
+
+
+def is_up(port):
     try:
-        return send("GET", "/plans") is not None
+        return send("GET", "/plans", port=port) is not None
     except urllib.error.URLError:
         return False
 
 
 class Server:
-    """Runs the program inside a `with`."""
+    """Runs the program inside a `with`. There's a copy on each port, and they start together."""
 
-    def __init__(self, program):
-        self.program = program
+    def __init__(self, program, ports=(PORT,)):
+        self.program, self.ports, self.copies = program, ports, []
 
     def __enter__(self):
-        self.process = subprocess.Popen(
-            [self.program], env={**os.environ, "PORT": PORT, "ADMIN_TOKEN": TOKEN})
-        wait_until(lambda: self.process.poll() is not None or is_up())
+        try:
+            self.start()
+        except BaseException:
+            self.crash()
+            raise
         return self
 
     def __exit__(self, *_):
-        self.process.kill()
-        self.process.wait()
+        for copy in self.copies:
+            copy.terminate()
+            copy.wait()
 
-    def restart(self):
-        self.__exit__()
-        self.__enter__()
+    def start(self):
+        def is_ready():
+            assert all(copy.poll() is None for copy in self.copies), "the server didn't start"
+            return all(is_up(port) for port in self.ports)
+
+        settings = {**os.environ, "ADMIN_TOKEN": TOKEN}
+        self.copies = [subprocess.Popen([self.program], env={**settings, "PORT": str(port)})
+                       for port in self.ports]
+        wait_until(is_ready)
+
+    def crash(self):
+        for copy in self.copies:
+            copy.kill()
+            copy.wait()
 
 
 def add_accounts(ids):

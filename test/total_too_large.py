@@ -25,7 +25,8 @@ with Server(os.environ["PROGRAM"]) as server:
     send("POST", "/periods/2026-12/rerate")
     wait_until(lambda: december() == ("rerating", ["huge"]))
     assert amount_due("/statements/acme") == 2000
-    server.restart()
+    server.crash()
+    server.start()
     assert december() == ("rerating", ["huge"])
     assert send("GET", "/periods/2027-01")["failing"] == []
 
