@@ -7,3 +7,5 @@ limits src/main.stet
 
   only src/access, src/ledger may use server/tables
   only src/ledger may use server/db_group, db.unchecked
+  only src/ledger may use src/saved_plans.correct
+  only src/saved_plans may use src/rates.save

@@ -4,7 +4,6 @@
 // Each job has a file in ledger/, and this one has what they share. They're parts of one module so
 // that `take_turn` and the rows that can be written stay private.
 import error
-import json { Json }
 import sql { Row }
 import tasks
 import time { YearMonth }
@@ -21,7 +20,7 @@ import ./destinations { Destinations }
 import ./ids { Id }
 import ./numbers { CalledNumber }
 import ./rates
-import ./rating { Terms }
+import ./saved_plans { SavedPlan }
 import ./statement { Entry, Record, StatementKey, Tariff }
 import ./tariffs { Tariffs }
 

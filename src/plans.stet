@@ -2,7 +2,7 @@
 import error
 import format { Flat }
 import json { Json }
-import sql { Row }
+import sql
 import server/db { Page, Tx }
 import server/http { Created, SignedIn, Staff }
 import server/verbs { Verbs }
@@ -10,8 +10,8 @@ import ./destinations { Destinations }
 import ./ids { Id }
 import ./ledger
 import ./paging { Paging }
-import ./rates
 import ./rating { Terms }
+import ./saved_plans { SavedPlan }
 
 // The largest plan has about 300 KB of JSON, or twice that if it's indented.
 const max_body = 1 << 20
@@ -36,35 +36,35 @@ data AllTerms { own: Flat<Terms>, destinations: Destinations? = none }
 AllTerms is Json { is_saved = true }
 
 data Plan is Json { id: Id, terms: AllTerms }
-data PlanRow is Row { id: Id, terms: json.AsText<Terms>, destinations: json.AsText<Destinations> }
 
-fn PlanRow.plan(self) -> Plan {
-  Plan { id: @id, terms: AllTerms { own: Flat(@terms.value), destinations: @destinations.value } }
+fn AllTerms.to_save(self, id: Id) -> SavedPlan {
+  listed: Destinations = @destinations else []
+  SavedPlan { id, terms: json.AsText(@own.value), destinations: json.AsText(listed) }
 }
 
-fn add_plan(_: Staff<Text>, edit tx: Tx, plan: Plan) -> Created<Plan> {
-  listed: Destinations = plan.terms.destinations else []
-  added = tx.execute_one<PlanRow>("""
-    insert into plan (id, terms, destinations)
-    values ({plan.id}, {json.AsText(plan.terms.own.value)}, {json.AsText(listed)})
-    on conflict (id) do nothing returning *
-    """)
-    else fail error.conflict("there's already a plan with that id", code: "id_taken")
-  rates.save(edit tx, plan.id, listed)
-  Created(added.plan())
+fn view(saved: SavedPlan) -> Plan {
+  terms = AllTerms { own: Flat(saved.terms.value), destinations: saved.destinations.value }
+  Plan { id: saved.id, terms }
+}
+
+fn add_plan(_: Staff<Text>, edit tx: Tx, new: Plan) -> Created<Plan> {
+  plan = new.terms.to_save(new.id)
+  saved_plans.add(edit tx, plan)
+  Created(view(plan))
 }
 
 fn list_plans(_: SignedIn<Text>, paging: Paging) -> Page<Plan> {
-  rows: sql.Rows<PlanRow> = "select * from plan"
-  page = db.page<PlanRow>(rows, "id", paging.page())
-  Page { items: page.items.map(row => row.plan()), next: page.next }
+  rows: sql.Rows<SavedPlan> = "select * from plan"
+  page = db.page<SavedPlan>(rows, "id", paging.page())
+  Page { items: page.items.map(view), next: page.next }
 }
 
 fn show_plan(_: SignedIn<Text>, id: Id) -> Plan {
-  error.found(db.one<PlanRow>("select * from plan where id = {id}")).plan()
+  view(error.found(db.one<SavedPlan>("select * from plan where id = {id}")))
 }
 
 fn correct_plan(_: Staff<Text>, id: Id, terms: AllTerms) -> Plan {
-  ledger.transaction(tx => ledger.correct_plan(edit tx, id, terms.own.value, terms.destinations))
-  Plan { id, terms: AllTerms { ..terms, destinations: terms.destinations else [] } }
+  plan = terms.to_save(id)
+  ledger.transaction(tx => ledger.correct_plan(edit tx, plan, given: terms.destinations))
+  view(plan)
 }

@@ -67,7 +67,7 @@ spec fn Rate.is_for(self, plan_id: Str, destination: Destination) -> Bool {
     and @connection_fee == destination.connection_fee
 }
 
-// Whatever saves a plan's destinations has to call this in the same transaction.
+// Replaces a plan's rates. saved_plans.stet does that whenever it saves other destinations.
 pub fn save(edit tx: Tx, plan_id: Str, listed: [Destination]) {
   tx.execute("delete from rate where plan_id = {plan_id}")
   _ = tx.insert_all_into("rate", rates_of(plan_id, listed))

@@ -1,39 +1,23 @@
 // Changing what calls are rated by: a plan's terms, an account's plan or its time zone.
 part of ledger
 
-data SavedTerms is Row { terms: json.AsText<Terms>, destinations: json.AsText<Destinations> }
-
-fn saved_terms(edit tx: Tx, plan_id: Str) -> SavedTerms {
-  error.found(tx.one<SavedTerms>("select terms, destinations from plan where id = {plan_id}"))
-}
-
-// Calls that are already rated keep their charges until their period is re-rated. `given` is none
-// if the request left the destinations out.
-pub fn correct_plan(edit tx: Tx, plan_id: Id, terms: Terms, given: Destinations?) {
+// Calls that are already rated keep their charges until their period is re-rated. `given` is the
+// request's destinations, or none if it left them out.
+pub fn correct_plan(edit tx: Tx, plan: SavedPlan, given: Destinations?) {
   claim before Db.tx_read { take_turn returned _ }
 
   take_turn(edit tx)
-  earlier = saved_terms(edit tx, plan_id)
+  earlier = saved_plans.load(edit tx, plan.id)
 
   // A script that doesn't know about destinations mustn't wipe them.
   if not earlier.destinations.value.is_empty() {
     _ = error.check_field("destinations", given, "is needed, since the plan has some")
   }
 
-  listed: Destinations = given else []
-  if terms != earlier.terms.value or listed != earlier.destinations.value {
-    tx.must_change("""
-      update plan
-      set terms = {json.AsText(terms)}, destinations = {json.AsText(listed)}, revision = revision + 1
-      where id = {plan_id}
-      """)
-  }
-
-  if listed != earlier.destinations.value { rates.save(edit tx, plan_id, listed) }
-
+  saved_plans.correct(edit tx, earlier, plan)
   account_ids = tx.all<Id>("""
-    select id from account where plan_id = {plan_id}
-    union select account_id from plan_change where plan_id = {plan_id}
+    select id from account where plan_id = {plan.id}
+    union select account_id from plan_change where plan_id = {plan.id}
     """)
   restart_reratings(edit tx, account_ids)
 }
@@ -51,8 +35,8 @@ pub fn change_plan(edit tx: Tx, account_id: Id, first_period: YearMonth, plan_id
   later = tariffs.load(edit tx, [account_id])
 
   // Every month that the move affects had the same plan as its first, so one comparison does.
-  replaced = earlier.tariff(account_id, first_period).plan_id
-  has_same_terms = saved_terms(edit tx, replaced) == saved_terms(edit tx, plan_id)
+  replaced = saved_plans.load(edit tx, earlier.tariff(account_id, first_period).plan_id)
+  has_same_terms = saved_plans.load(edit tx, plan_id).has_same_terms(replaced)
 
   // A statement whose terms are the same stays up to date, under the plan that it now has.
   unchanged = tx.all<StatementKey>("""
