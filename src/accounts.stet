@@ -11,7 +11,7 @@ import server/verbs { Verbs }
 import ./ids { Id }
 import ./ledger
 import ./paging { Paging }
-import ./tariffs
+import ./tariffs { Tariffs }
 
 pub fn add_routes(edit router: http.Router<Text>) {
   router.change("POST /accounts", add_account)
@@ -35,13 +35,15 @@ data Account is Json, Row { id: Id, name: Name, time_zone: Text = "UTC", plan_id
 
 data AccountView is Json { account: Flat<Account>, current_plan_id: Text }
 
+// Every route shows an account this way. `known` is none for a new one, which has no moves to load.
+fn Account.view(self, known: read Tariffs?, now: Moment) -> AccountView {
+  AccountView { account: Flat(self), current_plan_id: known?.plan_at(@id, now) else @plan_id }
+}
+
 fn views(edit tx: Tx, accounts: [Account]) -> List<AccountView> {
   known = tariffs.load(edit tx, accounts.map(account => copy account.id))
   now = Clock.now()
-  accounts.map(account => AccountView {
-    account: Flat(account),
-    current_plan_id: known.plan_at(account.id, now),
-  })
+  accounts.map(account => account.view(known, now))
 }
 
 fn view(edit tx: Tx, id: Id) -> AccountView {
@@ -58,9 +60,7 @@ fn add_account(_: Staff<Text>, edit tx: Tx, new: Account) -> Created<AccountView
     on conflict (id) do nothing returning *
     """)
     else fail error.conflict("there's already an account with that id", code: "id_taken")
-
-  // It has had no moves.
-  Created(AccountView { account: Flat(added), current_plan_id: new.plan_id })
+  Created(added.view(known: none, now: Clock.now()))
 }
 
 fn check_zone(time_zone: Str) {
