@@ -1,4 +1,3 @@
-// These tests write to the tables directly, as a mistaken route or another program would.
 import error
 import keys
 import sql
@@ -11,6 +10,34 @@ import ./scene {
 }
 
 with scenarios, Keys, keys.KeyChecks = test_keys()
+
+// The one column of a query's rows, sorted.
+fn listed(query: Sql) -> List<Text> {
+  test_db.rows(query).map(row => copy (row[0] else "null")).sorted()
+}
+
+test "database.stet lists the tables, indexes and rules that the migrations leave" {
+  with_server(() => {
+    expect tables.sorted() == listed("""
+      select table_name || ': ' || string_agg(column_name, ' ' order by ordinal_position)
+      from information_schema.columns
+      where table_schema = current_schema() and table_name !~ '^st_' group by table_name
+      """)
+    expect indexes.sorted() == listed("""
+      select indexname from pg_indexes
+      where schemaname = current_schema() and tablename !~ '^st_' and indexdef !~ 'UNIQUE'
+      """)
+
+    // db_rules gives each rule several triggers, with names such as st_rule_NAME_1.
+    expect rules.sorted() == listed("""
+      select distinct regexp_replace(tgname, '^st_rule_|_[0-9]+$', '', 'g') from pg_trigger
+      where tgdeferrable and not tgisinternal
+      """)
+  })
+}
+
+// ## The rules
+// These tests write to the tables directly, as a mistaken route or another program would.
 
 // Sends these statements as one transaction, and returns the rule that stops its commit, if any.
 fn broken_rule(statements: [sql.Statement]) -> Text? {

@@ -1,4 +1,5 @@
-// How the database came to be as it is, a step at a time.
+// How the database came to be as it is, a step at a time. Some steps undo earlier ones, so see
+// database.stet for what's in force. The tests check every statement in the program against these.
 part of database
 
 pub type Migrations {}
@@ -71,6 +72,8 @@ pub Migrations is db.Schema {
         """,
     ),
     jobs_sql.create_calls_table,
+
+    // This rule is dropped below.
     db_rules.always(
       "total_is_sum_of_charges",
       "statement",
@@ -91,8 +94,8 @@ pub Migrations is db.Schema {
         """,
     ),
 
-    // Every figure that finance gets for a statement follows from its calls. The index has all that
-    // the first rule reads of them.
+    // Reports find a statement's calls by this index. The columns that it includes are left over
+    // from a rule that has been dropped.
     db.step(
       "index_call_sums",
       """
@@ -101,6 +104,8 @@ pub Migrations is db.Schema {
         """,
     ),
     db.step("drop_call_index", "drop index concurrently if exists rated_call_by_statement"),
+
+    // "check_totals_by_difference" replaces this rule with a trigger of the same name.
     db_rules.always(
       "totals_are_sums_of_calls",
       "statement",
@@ -250,6 +255,12 @@ pub Migrations is db.Schema {
     // transaction moves both by as much. That takes no longer to check for a large statement.
     // `imbalance` has the differences so far, and only has rows inside a transaction. Calls are
     // never deleted.
+    // - `tip` adds to a statement's row in `imbalance`, as a weight tips a pair of scales.
+    // - `weigh_statement` tips it by each change to its totals, and `weigh_calls` tips it the other
+    //   way by each change to its calls.
+    // - `check_balance` removes the row at the commit, and refuses that unless the row is all
+    //   zeros. It turns off `enable_seqscan` to find the row by its key. Postgres would take the
+    //   table for an empty one, and scan all of it for each statement that the transaction changed.
     db.step(
       "check_totals_by_difference",
       """
@@ -314,6 +325,8 @@ pub Migrations is db.Schema {
           initially deferred for each row execute function check_balance()
         """,
     ),
+
+    // This drops the rule that added up all of a statement's calls. The trigger above stays.
     db_rules.drop("totals_are_sums_of_calls"),
 
     // An older build would change the terms of a statement that's half re-rated, and not send it
