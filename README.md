@@ -1,28 +1,25 @@
 # Call record rating service
 
-An HTTP service, written in Stet, that prices call detail records and keeps its data in Postgres 14
-or later. Staff define plans and post batches of calls. Each call is priced by the number that was
-called, split at its plan's peak windows and added to its account's *statement* for the month. Staff
-can re-rate a month and close it, and finance then downloads it as a sheet, or invoicing as plain
-CSV. NOTES.md has the decisions that the spec left open.
+This service prices a small carrier's phone calls before its invoices go out. Billing staff define
+rate plans and post batches of call detail records. The service prices each call by the number that
+was called and the time of day, and adds it to its account's *statement* for the month. When staff
+have closed the month, finance downloads what each account owes.
 
-## Running it
+It's an HTTP service that's written in Stet, and it keeps its data in Postgres 14 or later. SPEC.md
+is the owner's brief. NOTES.md has the rules that must always hold, and the finer ones that this
+page leaves out.
 
-    export ADMIN_TOKEN=$(openssl rand -hex 16)
-    stet run    # builds it, and serves http://127.0.0.1:8080 on a development database
+## Bill a first month
+Choose a token for the admin, and start the server. This builds it, and serves
+http://127.0.0.1:8080 on a development database.
 
-To deploy it, build it with `stet release`, and set ADMIN_TOKEN and DATABASE_URL, and if need be
-HOST, PORT and HOSTS (the names that it answers to). Several copies can share a database.
+    export ADMIN_TOKEN=only-for-trying-it-out
+    stet run
 
-When you upgrade from a build that has no `failing`, stop all of its copies first, since they keep
-track of re-ratings in another way. It won't start again afterward. The new build indexes the stored
-calls before it serves, and finishes any re-rating that was under way. The upgrade changes no amount
-and outdates nothing, unless the old build has no `outdated` either. Then its statements count as
-outdated, so each open month needs a re-rating, or `as_rated`, before it closes.
+In another shell, add a plan and an account, post two calls, and close their month:
 
-In another shell with the same ADMIN_TOKEN, bill a month:
-
-    api() { path=$1; shift; curl -s "127.0.0.1:8080$path" -H "Authorization: Bearer $ADMIN_TOKEN" "$@"; echo; }
+    export ADMIN_TOKEN=only-for-trying-it-out
+    api() { route=$1; shift; curl -s "127.0.0.1:8080$route" -H "Authorization: Bearer $ADMIN_TOKEN" "$@"; echo; }
 
     api /plans --json '{"id": "night", "terms": {
       "peak_price": 0.12, "off_peak_price": 0.06, "peak_windows": [{"from": "22:00", "until": "06:00"}],
@@ -33,11 +30,120 @@ In another shell with the same ADMIN_TOKEN, bill a month:
       {"id": "c1", "account_id": "acme", "started_at": "2026-12-10T21:59:20+01:00", "duration_seconds": 70},
       {"id": "c2", "account_id": "acme", "started_at": "2026-12-10T12:00:00+01:00", "duration_seconds": 70,
         "called_number": "+442071234567"}]}'
-    api /calls/c1    # 90 seconds are billed, 40 off-peak and 50 peak, for 0.14
-    api /calls/c2    # 90 seconds off-peak to uk, for 0.27
     api /periods/2026-12/close -X POST
     api /periods/2026-12/sheet.csv
-    api /users/fay -X PUT --json '{"role": "finance"}'    # a token for someone in finance
+
+The last request prints finance's sheet:
+
+    account_id,name,calls,billed_seconds,total,rounding,amount_due
+    acme,Acme,2,180,0.410000,half_up,0.41
+
+Each call lasted 70 seconds, and is billed for 90. The first ran into the peak window at 22:00, so
+it has 40 seconds off-peak and 50 peak, and costs 0.14. The second was off-peak to `uk`, and costs
+0.27. `api /calls/c1` shows how a call was priced.
+
+## What staff do
+
+### Define a plan
+A plan's *terms* are its prices per minute, its peak windows, its minimum and increment in seconds,
+its rule for rounding a month's total to the cent, and its destinations.
+
+A call's destination is the one with the longest prefix that its `called_number` starts with. A
+destination has an `id`, `prefixes`, a `peak_price` and an `off_peak_price`, and uses the plan's
+windows. It may have a `connection_fee` for each call, and a `minimum_seconds` and an
+`increment_seconds` in place of the plan's. A call with no number, or no match, has the plan's own
+terms.
+
+### Add an account, or move it to another plan
+An account has a plan and a time zone. Its peak windows and its billing *periods*, which are
+calendar months, follow the wall clock in that zone, through daylight saving time too.
+
+To change prices from a given month on, add a new plan and move the accounts to it, with
+`PUT /accounts/:id/plan-changes/:period`. An account's `plan_id` is its first plan, and stays so
+when it moves. Its `current_plan_id` is the plan that would rate a call starting now, by the month
+on the account's own clock. No request may give that.
+
+### Post calls
+`POST /calls` takes a batch of up to 1,000 records. A call belongs wholly to the month in which it
+starts. It's safe to send a batch again, since a record that's already rated counts as a duplicate.
+
+Read each batch's `refused`, since the reply is 200 even if it has some. A record's `reason` is
+`unknown_account`, `period_closed`, or `conflict` if its id was already rated with other details.
+
+### Correct a plan or an account
+`PUT /plans/:id/terms` corrects a plan. A plan has no history, so re-rating an old month uses its
+terms of today.
+
+`PATCH /accounts/:id` corrects an account's name or time zone, which changes no charge by itself. A
+call that's posted afterward takes its month and its peak windows from the new zone. One that's
+already rated stays in its month, and keeps its charge until that's re-rated by the new zone's
+clock.
+
+A closed month's downloads keep the names that it closed with. To give them a corrected name, reopen
+the month and close it again. If the terms have changed since, close it with `as_rated=true`, which
+keeps the amounts that were invoiced.
+
+### Re-rate a month
+A correction or a move that changes an account's terms or time zone makes its statements *outdated*
+in the months that it applies to. `POST /periods/:period/rerate` prices a month's calls again, in
+the background. It's done when `GET /periods/:period` shows that the month is `open` again.
+
+If a month stays `rerating`, look at its `failing`. That lists up to 100 accounts whose re-rating
+has failed, and the server's log says why. The likely cause is a price that takes a total past the
+limit of about 153 billion. Correct the plan that the account has in that month, or move it to
+another from that month on. It's tried again within a minute, so there's no need to ask, and it
+leaves the list once its statement is done. Until then the month can't close, and the statement may
+have calls at both prices and a total near the limit.
+
+### Close a month
+`POST /periods/:period/close` closes a month, so that finance can download it. It then refuses late
+calls until staff reopen it.
+
+Re-rate the month first if it has outdated statements, or closing gets 409 `period_outdated`. To
+keep the old prices on purpose, close it with `as_rated=true`. A closed month shows the `outdated`
+that it closed with.
+
+## What finance does
+
+### Download a closed month
+Open `sheet.csv` in a spreadsheet, and give `plain.csv` to a program, such as invoicing. The sheet
+puts a `'` before some ids and names, as in `'acme-1`, or inside a name, and the plain one has each
+exactly as it was given. **Don't open `plain.csv` in a spreadsheet,** which would turn 007 into 7,
+and run a name that starts with `=` as a formula. `destinations.csv` says what each account spent on
+each destination, and is plain too.
+
+### Check an amount
+A statement's `amount_due` is what to invoice, and
+`GET /periods/:period/statements/:account_id/calls` lists the calls behind it.
+
+Amounts are exact in *ticks*, of which a cent has 600,000, because a second's share of a price is
+seldom a finite decimal. The calls' `charge_ticks` add up to the statement's `total_ticks`, and
+that's rounded to give the amount due. `charge` and `total` are the same amounts to six places, for
+reading, so their last digits may not add up.
+
+## What the admin does
+
+### Hand out tokens
+Each user has the role `staff` or `finance`. This adds one, and returns their token:
+
+    api /users/fay -X PUT --json '{"role": "finance"}'
+
+### Deploy the service
+Build it with `stet release`. Set DATABASE_URL, and set ADMIN_TOKEN to a secret, such as the output
+of `openssl rand -hex 16`. If need be, also set HOST, PORT and HOSTS (the names that it answers to).
+Several copies can share a database.
+
+### Upgrade from an older build
+A new build brings the database up to date before it serves, and finishes any re-rating that was
+under way. That changes no amount.
+- If the old build's months show no `failing`, stop all of its copies first, since they keep track
+  of re-ratings in another way. It won't start again afterward. Allow time for the new build to
+  index the stored calls.
+- If it had no called numbers, its calls have no number, destination or fee, and its plans have no
+  destinations.
+- If its months show no `outdated`, its statements count as outdated, so each open month needs a
+  re-rating, or `as_rated=true`, before it closes. A month that was already closed shows 0 until
+  it's reopened. No other upgrade outdates anything.
 
 ## Routes
 Every route but `GET /healthz` needs a bearer token. `finance` may read, `staff` may also write, and
@@ -62,45 +168,6 @@ only the admin may use `/users`. A list takes `limit` and `after`, and returns `
 | `GET /periods/:period/plain.csv` | Downloads the same rows for programs |
 | `GET /periods/:period/destinations.csv` | Downloads a closed month for programs, with a row for each account and destination |
 
-**Read each batch's `refused`,** since the reply is 200 even if it has some. A record's `reason` is
-`unknown_account`, `period_closed`, or `conflict` if its id was already rated with other details.
-
-**A call's destination is the one with the longest prefix that its `called_number` starts with.** A
-destination has an `id`, `prefixes`, a `peak_price` and an `off_peak_price`. It may have a
-`connection_fee` for each call, and a `minimum_seconds` and an `increment_seconds` in place of the
-plan's. A call with no number, or no match, has the plan's own terms.
-
-**An account's `plan_id` is its first plan,** and stays so when it moves. Its `current_plan_id` is the
-plan that would rate a call starting now, by the month on the account's own clock. No request may
-give that.
-
-**Re-rate a month before you close it, if its terms have changed.** A correction or a move that
-changes an account's terms for a month makes that statement *outdated* until it's re-rated, and
-closing then gets 409 `period_outdated`. To keep the old prices on purpose, close with
-`as_rated=true`. A closed month shows the `outdated` that it closed with.
-
-**If a month stays `rerating`, look at its `failing`.** That lists up to 100 accounts whose re-rating
-has failed, and the server's log says why. The likely cause is a price that takes a total past about
-153 billion. Correct the plan that the account has in that month, or move it to another from that
-month on. It's tried again within a minute, so there's no need to ask, and it leaves the list once
-its statement is done. Until then the month can't close, the statement may have calls at both prices,
-and a batch that would take it past the limit gets 409.
-
-**Correcting an account changes no charge by itself.** A call that's posted afterward takes its month
-and its peak windows from the new time zone. One that's already rated stays in its month, and keeps
-its charge until that's re-rated by the new zone's clock, so a new zone outdates the account's
-statements. A closed month's downloads keep the names that it closed with. To give them a corrected
-name, reopen the month and close it again.
-
-**Open `sheet.csv` in a spreadsheet, and give `plain.csv` to a program,** such as invoicing. The
-sheet puts a `'` before some ids and names, as in `'acme-1`, or inside a name, and the plain one has
-each exactly as it was given. **Don't open `plain.csv` in a spreadsheet,** which would turn 007 into
-7, and run a name that starts with `=` as a formula. `destinations.csv` is plain too.
-
-**Amounts are exact in ticks,** of which a cent has 600,000, because a second's share of a price is
-seldom a finite decimal. `charge_ticks` add up to `total_ticks`. `charge` and `total` are those to
-six places, for reading, so their last digits may not add up. `amount_due` is what to invoice.
-
 ## Limits
 - A `called_number` is 1 to 20 digits, with or without a `+` before them. Numbers are compared as
   they're written, so `0044` isn't `+44`, and a plan has to list both to match both.
@@ -108,6 +175,7 @@ six places, for reading, so their last digits may not add up. `amount_due` is wh
   number's form, or is `+` alone. A fee is at most 1,000, with up to six places.
 - `destinations.csv` is built in memory, and gets two minutes and 1 GiB. In a trial, 2.5 million
   rows took 13 s, and the 280 MB of a million rows with the longest ids took 0.6 GB to build.
+- A statement's total is at most about 153 billion. A batch that would take it past that gets 409.
 - A wrong record can't be put right, and a number can't be added to one. A start in the future is
   accepted, so a call dated 2072 in place of 2027 is billed in 2072, and the corrected record is a
   `conflict`.
@@ -124,7 +192,8 @@ six places, for reading, so their last digits may not add up. `amount_due` is wh
 The numbers are those of the rules in NOTES.md. A proof can't see what a SQL statement does, so each
 stops at the values that are read from Postgres or sent to it.
 
-**Proved of every call,** whose rating always ends and never panics:
+### Proved of every call
+- Rating it always ends, and never panics.
 - Billed seconds are the duration rounded up to the increment, or the minimum if that's more (1).
 - Its pieces add up to its billed seconds. Each second costs the peak price if the account's clock
   was then in a window, through midnights and clock changes, and otherwise the off-peak price. The
@@ -143,14 +212,16 @@ These hold of the zone, plans and prefixes that rating is given. That it's given
 each call's account, month and number, and all of the prefixes that match, is only tested. So is the
 order of a call's pieces. The time zones' offsets are taken on trust.
 
-**Proved of a statement,** unless the code panics:
+### Proved of a statement
+These hold unless the code panics.
 - Adding or re-rating a call keeps its count of calls, its billed seconds and its total equal to the
   sums over its calls (3). A call is only refused here if the total would be too large.
 - The amount due is that total rounded by the statement's rule, and is less than a cent from it (5).
   Its rule is the one that the plan had at its first call, or at its last re-rating.
 - A call that's re-rated costs what a new one would under the same terms (6).
 
-**Proved of a batch,** given the accounts, rated ids and closed periods that were looked up:
+### Proved of a batch
+These hold of the accounts, rated ids and closed periods that were looked up.
 - Each record gets one outcome, and is only turned away for the reason that's given.
 - No id is rated twice, whether it was rated before or is repeated in the batch (4).
 - A call goes to its own account and period, and never to a closed one (7).
@@ -159,21 +230,22 @@ order of a call's pieces. The time zones' offsets are taken on trust.
 
 The lookups, and saving the rows, are only tested.
 
-**Proved of the server:**
+### Proved of the server
 - Apart from the library's own, only the functions that src/main lists write to the database.
 - Posting, re-rating, closing, reopening, correcting a plan or an account and changing an account's
-  plan all ask for one lock, so that they take turns. Each asks before it reads any calls, statements
-  or periods, and lines up for it before its transaction begins. That the lock works, and that other
-  requests are served meanwhile, are only tested.
-- A month is only closed after a check has found no re-rating of it under way (7). Unless the request
-  has `as_rated=true`, another has found no outdated statement (8). That those checks give the right
-  answers is only tested.
+  plan all ask for one lock, so that they take turns. Each asks before it reads any calls,
+  statements or periods, and lines up for it before its transaction begins. That the lock works, and
+  that other requests are served meanwhile, are only tested.
+- A month is only closed after a check has found no re-rating of it under way (7). Unless the
+  request has `as_rated=true`, another has found no outdated statement (8). That those checks give
+  the right answers is only tested.
 - Correcting an account only saves a time zone that's known. For a new account, that's only tested.
 - Every route but /healthz needs a token, and every route that writes, outside /users, is for staff
-  alone. Who counts as staff is only tested, and so it isn't proved that finance can't write. Finding
-  a token's role, and keeping /users to the admin, are only tested too.
+  alone. Who counts as staff is only tested, and so it isn't proved that finance can't write.
+  Finding a token's role, and keeping /users to the admin, are only tested too.
 
-**Checked at run time,** by Postgres before each commit, whichever route or program wrote the rows:
+### Checked at run time
+Postgres checks these before each commit, whichever route or program wrote the rows.
 - A statement's calls, billed seconds and total move by just as much as the sums over its stored
   calls, and so stay equal to them (3). Its amount due is its total rounded by its rule (5).
 - An id is stored once. A call is never deleted, and its id, account, period, number, start and
@@ -183,13 +255,18 @@ The lookups, and saving the rows, are only tested.
 Postgres doesn't check for a re-rating or for outdated statements before a period closes, so close
 one by the route and never by SQL.
 
-**Only tested:** that a re-rating misses no call, and ends at the newest terms whatever is posted or
-corrected while it's under way (6, 7); that repeats don't pile up its work; which accounts are
-`failing`; an account's `current_plan_id`; that a closed month keeps its names (7); which statements
-are outdated, and that re-rating any other would change nothing (8); that the plain download reads
-back exactly (9); that a statement's destinations add up to it (11); that correcting an account
-changes no amount (13); the limits on numbers and destinations; the replies and the sheet; requests
-that race; crashes and lost replies; and how long anything takes (15).
+### Only tested
+- A re-rating misses no call, and ends at the newest terms whatever is posted or corrected while
+  it's under way (6, 7). Repeats don't pile up its work.
+- A month lists the right accounts as `failing`, and an account shows the right `current_plan_id`.
+- A closed month keeps its names (7).
+- The right statements are outdated, and re-rating any other would change nothing (8).
+- The plain download reads back exactly (9), and a statement's destinations add up to it (11).
+- Correcting an account changes no amount (13).
+- The limits on batches, windows, numbers and destinations are kept.
+
+The replies, the sheet, requests that race, crashes, lost replies, upgrades and how long anything
+takes (15) are only tested too. These are the broadest tests:
 - src/ledger.tests compares the server with a plain list of calls, on generated actions.
 - test/full_month.py bills a month on two real servers, and checks its downloads in exact fractions.
 - test/calls_read.py checks that writes and reports read only the calls that they're about, whatever
@@ -198,7 +275,18 @@ that race; crashes and lost replies; and how long anything takes (15).
   a month's time, and large_months.py times re-ratings and reports on millions of calls.
 
 ## The code
-The rules are plain functions in src/money, windows, rating, local_time, statement and batch.
-src/tariffs finds an account's plan, and src/rates a call's destination, which src/destinations
-defines. src/ledger saves the results, src/spending adds them up by destination, and src/database
-has the tables and what Postgres checks of them. Most of the other modules are routes.
+| To find | Look in src/ at |
+|-|-|
+| How a call is priced and added up, as plain functions | money, windows, rating, local_time, statement and batch |
+| Which plan and destination a call has | tariffs, rates and destinations |
+| How a plan is stored | saved_plans |
+| How writes take turns | ledger |
+| Posting, re-rating, closing, outdated statements and corrections | The ledger's parts, in ledger/ |
+| Today's tables, and the rules that Postgres checks | database, whose steps are in migrations |
+| The routes | plans, accounts, calls, periods, reports, sheet and users |
+| What each account spent on each destination | spending |
+| Who may call, and how the server starts | access and main |
+
+Tests sit beside the code that they cover, and share the helpers in src/scene.tests.
+src/upgrades.tests starts the server on older releases' data. The scripts in test/ and slow/ run the
+built server, by way of test/served.py.
