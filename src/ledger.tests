@@ -1,6 +1,6 @@
 // Runs generated actions on the real server and on a plain list of calls, and compares them after
-// each. The model is written from SPEC.md and NOTES.md. Its calls last whole minutes and cross no
-// window's edge, since rating itself is proved.
+// each. The model is written from SPEC.md, README.md and NOTES.md. Its calls last whole minutes and
+// cross no window's edge, since rating itself is proved.
 import json
 import keys
 import server/scenarios { TestClient, kill, start }
